@@ -1,0 +1,34 @@
+fn rewritten(cell: Str) -> Text? {
+  (stamp, style) = try parse(cell)
+  text(stamp, style)
+}
+
+test "a time is written as it was read" {
+  cell = each(
+    "0",
+    "600",
+    "-90.25",
+    "2026-03-01T06:00:00Z",
+    "2026-03-01 06:00:00",
+    "2026-03-01T06:00:00.25+10:00",
+    "1969-12-31T23:59:59.999999-03:30",
+    "9999-12-31T23:59:59Z",
+  )
+  expect rewritten(cell) == cell
+}
+
+test "seconds are always written, and the zeros that end a fraction never are" {
+  expect rewritten("2026-03-01T06:00:00.250Z") == "2026-03-01T06:00:00.25Z"
+  expect rewritten("2026-03-01 06:00") == "2026-03-01 06:00:00"
+  expect rewritten("2026-03-01T06:00+10:00") == "2026-03-01T06:00:00+10:00"
+}
+
+test "a time that can't be kept exactly is refused" {
+  expect parse(each("", "noon", "03/01/26 06:00:00", "2026-02-30T06:00:00Z", "2026-03-01")) is none
+  expect parse(each("0.0000001", "2026-03-01T06:00:00.0000001Z", "999999999999")) is none
+  expect parse("2016-12-31T23:59:60Z") is none
+}
+
+test "any time reads back the same" (stamp: Stamp, style: Style) {
+  expect parse(text(stamp, style))?.0 == stamp
+}
