@@ -1,0 +1,24 @@
+// What a mooring recorded: a reading or a gap for each sensor at each moment.
+import ./degrees { Places, Reading }
+import ./stamps { Stamp }
+
+// In millimeters. No sea is deeper than this.
+pub type Depth = Int where 0 <= it <= 11_000_000
+
+// `name` is the column's heading, as it was written.
+pub data Sensor { name: Text, depth: Depth }
+
+pub data Heading {
+  time_name: Text,
+  time_style: stamps.Style,
+  sensors: List<Sensor>,
+  places: Places,
+} where sensors.size > 0
+
+// `readings` has one row for each time. None stands for a failed sensor.
+pub data Record { heading: Heading, times: List<Stamp>, readings: List<Reading?> }
+
+pub fn Record.row(self, moment: Int) -> [Reading?] {
+  width = @heading.sensors.size
+  @readings[moment * width..(moment + 1) * width]
+}

@@ -1,0 +1,177 @@
+// Reads and writes a record as CSV, with the time in the first column and a depth above each other.
+import csv
+import ./degrees { Places, Reading }
+import ./record { Depth, Heading, Record, Sensor }
+import ./stamps { Stamp }
+
+pub type Problem =
+  | no_heading
+  | bad_heading
+  | bad_depth(Text)
+  | bad_time(Text)
+  | mixed_times(Text)
+  | bad_reading(Text)
+  | impossible_reading(Text)
+  | wrong_width(found: Int, expected: Int)
+
+pub data Error { line: Int, problem: Problem }
+
+Error is Shown {
+  fn text(self) -> Text {
+    reason = match @problem {
+      :no_heading => "expected a heading such as time,2.5,5,7.5"
+      :bad_heading => "the heading needs a time column and then depths, separated by commas"
+      :bad_depth(cell) => "'{cell}' isn't a depth from 0 to 11000 meters"
+      :bad_time(cell) =>
+        "'{cell}' isn't a time such as 2026-03-01T06:00:00Z, or a number of seconds"
+      :mixed_times(cell) => "'{cell}' isn't the same kind of time as the first row's"
+      :bad_reading(cell) =>
+        "'{cell}' isn't a temperature. If it marks a failed sensor, use --missing"
+      :impossible_reading(cell) =>
+        "'{cell}' is outside -50 to 150 degrees. If it marks a failed sensor, use --missing"
+      :wrong_width(found, expected) => "expected {expected} cells, but found {found}"
+    }
+
+    "line {@line}: {reason}"
+  }
+}
+
+// Builds a record a line at a time. `missing_codes` are what this logger writes for a failed
+// sensor.
+pub type Reader {
+  missing_codes: List<Text>,
+  line: Int = 0,
+  time_name: Text = "",
+  sensors: List<Sensor> = [],
+  time_style: stamps.Style? = none,
+  times: List<Stamp> = [],
+  readings: List<Reading?> = [],
+  places: Places = 0,
+  pub readonly is_rounded: Bool = false,  // Some reading had digits finer than a tick.
+}
+
+pub fn Reader.new(missing_codes: [Text]) -> Reader { Reader { missing_codes } }
+
+pub fn Reader.add_line(edit self, line: [u8]) fails Error {
+  @line += 1
+  if line.trim().is_empty() { return }
+  (if @sensors.is_empty() { @add_heading(line) } else { @add_row(line) }) catch problem {
+    fail Error { line: @line, problem }
+  }
+}
+
+pub fn Reader.finish(take self) -> Record fails Error {
+  if @sensors.is_empty() { fail Error { line: 1, problem: :no_heading } }
+  heading = Heading {
+    time_name: @time_name,
+    time_style: @time_style else :seconds,
+    sensors: @sensors,
+    places: @places,
+  }
+
+  Record { heading, times: take @times, readings: take @readings }
+}
+
+fn Reader.add_heading(edit self, line: [u8]) fails Problem {
+  text = line.utf8() else fail :bad_heading
+  rows = csv.rows(text, ',') catch _ { fail :bad_heading }
+  [names] = rows else fail :bad_heading
+  if names.size < 2 { fail :bad_heading }
+
+  // Without this, a file with no heading would have its first temperatures taken for depths.
+  if stamps.parse(names[0].trim()) is not none { fail :no_heading }
+
+  @time_name = names[0]
+  for name in names[1..] {
+    @sensors.push(Sensor { name, depth: parse_depth(name) else fail :bad_depth(name) })
+  }
+}
+
+fn parse_depth(name: Str) -> Depth? {
+  meters = try name.trim().trim_suffix("m").trim().to_float()
+  Depth.of(try (meters * 1000.0).round().to_int())
+}
+
+fn Reader.add_row(edit self, line: [u8]) fails Problem {
+  width = line.count(byte => byte == ',') + 1
+  if width != @sensors.size + 1 { fail :wrong_width(width, @sensors.size + 1) }
+
+  var is_first = true
+  for cell in line.split(',') {
+    if is_first { @add_time(bare(cell)) } else { @add_reading(bare(cell)) }
+    is_first = false
+  }
+}
+
+// Removes a cell's spaces and quotes. No time or number holds a comma or a quote of its own.
+fn bare(cell: [u8]) -> [u8] {
+  trimmed = cell.trim()
+  is_quoted = trimmed.size >= 2 and trimmed[0] == '"' and trimmed[trimmed.size - 1] == '"'
+  if is_quoted { trimmed[1..trimmed.size - 1] } else { trimmed }
+}
+
+fn Reader.add_time(edit self, cell: [u8]) fails Problem {
+  (stamp, style) = stamps.parse(cell) else fail :bad_time(cell.utf8_lossy())
+  first_style = @time_style else style
+  if not first_style.is_comparable(style) { fail :mixed_times(cell.utf8_lossy()) }
+  @time_style = first_style
+  @times.push(stamp)
+}
+
+fn Reader.add_reading(edit self, cell: [u8]) fails Problem {
+  if is_missing(cell, @missing_codes) {
+    @readings.push(none)
+    return
+  }
+
+  parsed = degrees.parse(cell) catch e {
+    fail match e {
+      :not_a_number => Problem.bad_reading(cell.utf8_lossy())
+      :out_of_range => Problem.impossible_reading(cell.utf8_lossy())
+    }
+  }
+
+  @readings.push(parsed.reading)
+  @places = max(@places, parsed.places)
+  if parsed.is_rounded { @is_rounded = true }
+}
+
+fn is_missing(cell: [u8], codes: [Text]) -> Bool {
+  cell.is_empty()
+    or cell.equals_no_case_ascii("NA")
+    or cell.equals_no_case_ascii("NaN")
+    or codes.any(code => significant(cell) == significant(code))
+}
+
+// Drops the zeros that end a fraction, so that the code -9.9 also matches -9.900.
+fn significant(cell: [u8]) -> [u8] {
+  point = cell.find('.') else return cell
+  var end = cell.size
+  while end > point + 1 and cell[end - 1] == '0' { end -= 1 }
+  cell[..if end == point + 1 { point } else { end }]
+}
+
+pub fn heading_line(time_name: Str, column_names: [Text]) -> Text {
+  var writer = csv.Writer.for_programs(',', line_ending: :lf)
+  writer.write_cell(time_name)
+  for name in column_names { writer.write_cell(name) }
+  writer.take_text()
+}
+
+// Passes the record to `add` a line at a time. A missing reading is an empty cell.
+pub fn write<E>(record: Record, add: fn([u8]) fails E) {
+  heading = record.heading
+  add(heading_line(heading.time_name, heading.sensors.map(sensor => sensor.name)))
+  var line = List<u8>()
+  for moment, stamp in record.times {
+    line.clear()
+    line.extend(stamps.text(stamp, heading.time_style))
+    for cell in record.row(moment) {
+      line.push(',')
+      if cell is some(reading) { degrees.write(edit line, reading, heading.places) }
+    }
+
+    line.push('\n')
+    add(line)
+  }
+}

@@ -1,0 +1,52 @@
+fn read(text: Str, missing_codes: [Text] = []) -> Record {
+  var reader = Reader.new(missing_codes)
+  for line in text.lines() { reader.add_line(line) }
+  reader.finish()
+}
+
+fn rewritten(text: Str, missing_codes: [Text] = []) -> Text {
+  var out = List<u8>()
+  write(read(text, missing_codes), piece => out.extend(piece))
+  out.utf8_lossy()
+}
+
+test "a table is read and written back" {
+  text = "\"Time, local\",2.5m,10\n2026-03-01 06:00:00,28.10,\n2026-03-01 06:01:00,28.15,-1.00\n"
+  record = read(text)
+  expect record.heading.sensors.map(sensor => sensor.depth) == [2_500, 10_000]
+  expect record.row(0)[0] == 281_000_000 and record.row(0)[1] is none
+  expect rewritten(text) == text
+}
+
+test "readings are written with the most places that any had" {
+  expect rewritten("t,1,2\n\n\"0\", 28 ,\"27.25\"\n") == "t,1,2\n0,28.00,27.25\n"
+}
+
+test "times are written in the first row's zone" {
+  expect rewritten("t,1\n2026-03-01T06:00:00+10:00,28\n2026-03-01T06:00:00Z,28\n")
+    == "t,1\n2026-03-01T06:00:00+10:00,28\n2026-03-01T16:00:00+10:00,28\n"
+}
+
+test "a failed sensor's cell is empty, NA, NaN or a named code" {
+  expect rewritten("t,1,2,3,4,5,6,7\n0,,NA,nan,-4.000,ERR,-40,0\n", ["-4", "ERR"])
+    == "t,1,2,3,4,5,6,7\n0,,,,,,-40,0\n"
+}
+
+test "a mistake is refused with its line" {
+  expect read("") fails Error { line: 1, problem: :no_heading }
+  expect read("0,28.1,27.2\n") fails Error { line: 1, problem: :no_heading }
+  expect read("time;1;2\n") fails Error { line: 1, problem: :bad_heading }
+  expect read("t,{each("top", "-1", "11001", "nan")}\n") fails Error {
+    line: 1,
+    problem: :bad_depth(_),
+  }
+
+  expect read("t,1\nnoon,28\n") fails Error { line: 2, problem: :bad_time(_) }
+  expect read("t,1\n0,28\n\n1,28,27\n") fails Error { line: 4, problem: :wrong_width(3, 2) }
+  expect read("t,1\n0,hot\n") fails Error { line: 2, problem: :bad_reading(_) }
+  expect read("t,1\n0,-999\n") fails Error { line: 2, problem: :impossible_reading(_) }
+  expect read("t,1\n2026-03-01T06:00:00Z,28\n2026-03-01T06:01:00,28\n") fails Error {
+    line: 3,
+    problem: :mixed_times(_),
+  }
+}
