@@ -18,7 +18,8 @@ pub data Heading {
 // `readings` has one row for each time. None stands for a failed sensor.
 pub data Record { heading: Heading, times: List<Stamp>, readings: List<Reading?> }
 
-pub fn Record.row(self, moment: Int) -> [Reading?] {
-  width = @heading.sensors.size
-  @readings[moment * width..(moment + 1) * width]
+pub fn Record.rows(self, start: Int, end: Int) -> [Reading?] {
+  @readings[start * @heading.sensors.size..end * @heading.sensors.size]
 }
+
+pub fn Record.row(self, moment: Int) -> [Reading?] { @rows(moment, moment + 1) }

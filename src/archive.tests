@@ -1,0 +1,111 @@
+import ./degrees { Places }
+import ./moorings { usual_limits }
+import ./record { Depth }
+import ./stamps { Stamp }
+
+// This states the rules again, and shares nothing with the check in `pack`.
+fn expect_round_trip(record: Record, limits: Limits, block_size: BlockSize) {
+  restored = unpack(pack(record, limits, block_size)).record
+  expect restored.heading == record.heading and restored.times == record.times
+  expect restored.readings.map(cell => cell is none) == record.readings.map(cell => cell is none)
+  for at, cell in record.readings {
+    was = Int(cell else continue)
+    now = Int(restored.readings[at] else continue)
+    expect was - limits.tolerance <= now <= was + limits.tolerance
+    expect (now > limits.threshold) == (was > limits.threshold)
+    expect (now >= limits.threshold) == (was >= limits.threshold)
+  }
+}
+
+type SmallBlock = Int where 1 <= it <= 5
+
+test "any record comes back within its limits" (
+  depths: [Depth; 3],
+  rows: List<(Stamp, [Reading?; 3])>,
+  places: Places,
+  limits: Limits,
+  block_size: SmallBlock,
+) {
+  unit = degrees.unit(places)
+  var record = Record { heading: moorings.heading(depths, places), times: [], readings: [] }
+  for (stamp, row) in rows {
+    record.times.push(stamp)
+    for cell in row {
+      record.readings.push(cell.map(fine => Reading(Int(fine) / unit * unit)))
+    }
+  }
+
+  expect_round_trip(record, limits, block_size)
+}
+
+test "waves that cross the threshold come back within their limits" {
+  tolerance = each(0, 5_000, 200_000, 5_000_000)
+  threshold = each(270_000_000, 260_000_000, 260_005_000)
+  expect_round_trip(moorings.wavy(each(1, 20), 150), Limits { tolerance, threshold }, 64)
+}
+
+test "a record with no moments, or no working sensor, comes back" {
+  expect_round_trip(moorings.sampled(3, each(0, 10), (_, _) => none), usual_limits, 4)
+}
+
+test "the check sees each kind of wrong copy" {
+  original =
+    moorings.sampled(4, 1, (depth, _) => [26.0, 26.999, 27.0].get(depth.to_int_clamped(1, 4) - 1))
+  expect matches(original, original, usual_limits)
+
+  var wrong = copy original
+  match each(0..7) {
+    0 => wrong.readings[0] = Reading(260_200_001)
+    1 => wrong.readings[1] = Reading(270_000_000)
+    2 => wrong.readings[2] = Reading(270_000_001)
+    3 => wrong.readings[3] = Reading(0)
+    4 => wrong.readings[0] = none
+    5 => wrong.times[0] = 1
+    else => wrong.heading.sensors[0].depth = 5
+  }
+
+  expect not matches(wrong, original, usual_limits)
+}
+
+fn small_archive() -> List<u8> { pack(moorings.wavy(6, 24), usual_limits, 8) }
+
+test "an archive that's cut short, longer or changed anywhere is refused" {
+  packed = small_archive()
+  expect unpack(packed + [0]) fails :damaged
+  for at in 0..packed.size {
+    var changed = copy packed
+    changed[at] ^= 1
+    if at < magic.size {
+      expect unpack(packed[..at]) fails :not_an_archive
+      expect unpack(changed) fails :not_an_archive
+    } else {
+      expect unpack(packed[..at]) fails :damaged
+      expect unpack(changed) fails :damaged
+    }
+  }
+}
+
+// Replaces the checksum, so that a change reaches the decoder.
+fn resealed(take packed: List<u8>) -> List<u8> {
+  packed.truncate(packed.size - checksum_size)
+  packed.put_le32(crc.crc32(0, packed))
+  packed
+}
+
+test "a later version is told from damage" {
+  var packed = small_archive()
+  packed[magic.size] += 1
+  expect unpack(resealed(packed)) fails :unknown_version
+}
+
+test "a forged archive doesn't crash the reader" {
+  packed = small_archive()
+  for at in 0..packed.size {
+    for flip in [u8(0x01), 0x10, 0x80, 0xff] {
+      var forged = copy packed
+      forged[at] ^= flip
+      contents = unpack(resealed(forged)) catch _ { continue }
+      expect contents.record.times.size == contents.header.moment_count
+    }
+  }
+}
