@@ -8,23 +8,30 @@
 import bytes { Bytes }
 import crc
 import cursor
-import ./block { Coder }
+import ./block { Coder, Moments, Movement }
 import ./correction { Limits, Quantizer, is_faithful }
 import ./degrees { Reading }
-import ./record { Heading, Record }
+import ./profile { Span }
+import ./record { Depth, Heading, Record }
 
 const magic = "REEF"
 const version = 1
 const checksum_size = 4
 
 pub type BlockSize = Size where it >= 1
-pub const usual_block_size = 1024
+pub const usual_block_size = 512
 
-pub data Header { heading: Heading, limits: Limits, moment_count: Size, block_size: BlockSize }
+pub data Header {
+  heading: Heading,
+  limits: Limits,
+  span: Span,
+  moment_count: Size,
+  block_size: BlockSize,
+}
 
 Header is Bytes { is_saved = true }
 
-pub data Contents { header: Header, record: Record }
+pub data Contents { header: Header, record: Record, movement: Movement }
 
 pub table Refusal | message: Str {
   not_an_archive  | "this isn't a reef archive"
@@ -46,7 +53,14 @@ pub fn pack(record: Record, limits: Limits, block_size: BlockSize) -> List<u8> f
 }
 
 fn encode(record: Record, limits: Limits, block_size: BlockSize) -> List<u8> {
-  header = Header { heading: record.heading, limits, moment_count: record.times.size, block_size }
+  header = Header {
+    heading: record.heading,
+    limits,
+    span: working_span(record),
+    moment_count: record.times.size,
+    block_size,
+  }
+
   var out = concat([magic])
   out.push(version)
   cursor.put_length_prefixed(edit out, bytes.encode(header))
@@ -54,12 +68,32 @@ fn encode(record: Record, limits: Limits, block_size: BlockSize) -> List<u8> {
   var coder = header.coder()
   for start in 0..record.times.size by block_size {
     end = min(start + block_size, record.times.size)
-    block = coder.write(record.times[start..end], record.rows(start, end))
-    cursor.put_length_prefixed(edit out, block)
+    best = coder.best_trial(Moments {
+      times: record.times[start..end],
+      readings: record.rows(start, end),
+    })
+
+    cursor.put_length_prefixed(edit out, best.bytes)
+    coder = take best.next
   }
 
   out.put_le32(crc.crc32(0, out))
   out
+}
+
+// A sensor that never works is left out, so that it can't stretch the profile's nodes. A string
+// with one depth, or none, still needs a height.
+fn working_span(record: Record) -> Span {
+  var depths = List<Depth>()
+  for column, sensor in record.heading.sensors {
+    if any moment in 0..record.times.size { record.row(moment)[column] is not none } {
+      depths.push(sensor.depth)
+    }
+  }
+
+  top = depths.min() else 0
+  bottom = depths.max() else 0
+  Span { top, height: if top == bottom { 1_000 } else { bottom - top } }
 }
 
 pub fn unpack(packed: [u8]) -> Contents fails Refusal {
@@ -78,18 +112,18 @@ fn decode(body: [u8]) -> Contents {
 
   // The record grows as it's decoded, so a false count can't reserve memory.
   var record = Record { heading: header.heading, times: [], readings: [] }
-  var coder = header.coder()
+  var coder = header.coder(), movement = Movement {}
   for start in 0..header.moment_count by header.block_size {
     count = min(header.block_size, header.moment_count - start)
-    coder.read(input.length_prefixed(), count, edit record)
+    coder.read(input.length_prefixed(), count, edit record, edit movement)
   }
 
   if not input.is_at_end() { fail Refusal.damaged }
-  Contents { header, record }
+  Contents { header, record, movement }
 }
 
 fn Header.coder(self) -> Coder {
-  Coder.new(Quantizer.new(@limits, @heading.places), @heading.sensors.size)
+  Coder.new(Quantizer.new(@limits, @heading.places), @span, @heading.sensors)
 }
 
 spec fn is_faithful_copy(restored: Record, original: Record, limits: Limits) -> Bool {

@@ -1,6 +1,6 @@
 import ./degrees { Places }
-import ./moorings { usual_limits }
-import ./record { Depth }
+import ./moorings { layered, swell, usual_limits }
+import ./record { Sensor }
 import ./stamps { Stamp }
 
 // This states the rules again, and shares nothing with the check in `pack`.
@@ -108,4 +108,64 @@ test "a forged archive doesn't crash the reader" {
       expect contents.record.times.size == contents.header.moment_count
     }
   }
+}
+
+fn renewals(record: Record) -> List<Int> {
+  unpack(pack(record, usual_limits, 100)).movement.renewals
+}
+
+test "steady water needs one profile, however it's moved" {
+  expect renewals(moorings.wavy(24, 400)) == [0]
+}
+
+test "water that changes gets a new profile, from that block on" {
+  record = moorings.sampled(24, 400, (depth, minute) => {
+    source = depth + swell(minute)
+    if minute < 200 {
+      layered(source)
+    } else {
+      (layered(source, 5.0) + layered(source, 19.0)) / 2.0
+    }
+  })
+
+  expect renewals(record) == [0, 200]
+}
+
+test "still water isn't worth a profile" {
+  expect renewals(moorings.sampled(3, 200, (depth, _) => 28.0 - depth)) == []
+}
+
+test "waves cost a few bits a moment, and not a few a reading" {
+  expect pack(moorings.wavy(24, 1000), usual_limits, 1000).size * 8 < 24 * 1000 / 2
+}
+
+test "the stored displacements follow the real waves" {
+  contents = unpack(pack(moorings.wavy(24, 300), usual_limits, 300))
+  for minute, lift in contents.movement.lifts {
+    expect (lift * contents.header.span.meters_per_node() - swell(minute)).abs() < 0.25
+  }
+}
+
+test "a dead sensor changes nothing else, wherever it hangs" {
+  working = moorings.wavy(24, 120)
+  var with_dead = Record { ..working, readings: [] }
+  with_dead.heading.sensors.insert(5, Sensor { name: "dead", depth: each(0, 5_500, 900_000) })
+  for moment in 0..120 {
+    with_dead.readings.extend(working.row(moment)[..5])
+    with_dead.readings.push(none)
+    with_dead.readings.extend(working.row(moment)[5..])
+  }
+
+  plain = unpack(pack(working, usual_limits, 120))
+  other = unpack(pack(with_dead, usual_limits, 120))
+  expect other.movement == plain.movement and plain.movement.renewals == [0]
+  expect other.record.readings.filter(cell => cell is not none) == plain.record.readings
+}
+
+test "a sensor that fails partway doesn't call for a new profile" {
+  record = moorings.sampled(24, 400, (depth, minute) => {
+    if depth == 12.0 and 50 <= minute < 350 { none } else { layered(depth + swell(minute)) }
+  })
+
+  expect renewals(record) == [0]
 }

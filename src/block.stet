@@ -1,46 +1,155 @@
-// Codes a run of moments as one string of bytes.
+// Codes a run of moments as one string of bytes, which may begin with a new profile.
+//
+// Each moment has its time, which sensors work, a displacement if there's a profile yet, and then a
+// correction for each reading.
+import parallel
 import ./correction { Quantizer }
 import ./degrees { Reading }
+import ./fitting { Observation }
+import ./learning
 import ./mixing { Corrections }
-import ./range_coder { Decoder, Encoder }
-import ./record { Record }
+import ./profile { Displacement, Profile, Span, Station, sample }
+import ./range_coder { Decoder, Encoder, Odds }
+import ./record { Record, Sensor }
 import ./stamps { Stamp }
 import ./timeline { Impossible, Outages, Times }
+import ./waves { Waves }
 
 // All that carries on from one block to the next. The writer's and the reader's stay the same.
-pub type Coder { sensor_count: Size, times: Times, outages: Outages, corrections: Corrections }
+pub type Coder {
+  stations: List<Station>,
+  profile: Profile? = none,
+  has_profile_odds: Odds = Odds.new(),
+  times: Times = Times.new(),
+  waves: Waves = Waves.new(),
+  outages: Outages,
+  corrections: Corrections,
+}
 
-pub fn Coder.new(quantizer: Quantizer, sensor_count: Size) -> Coder {
+pub fn Coder.new(quantizer: Quantizer, span: Span, sensors: [Sensor]) -> Coder {
   Coder {
-    sensor_count,
-    times: Times.new(),
-    outages: Outages.new(sensor_count),
-    corrections: Corrections.new(quantizer, sensor_count),
+    stations: sensors.map(sensor => span.station(sensor.depth)),
+    outages: Outages.new(sensors.size),
+    corrections: Corrections.new(quantizer, sensors.size),
   }
 }
 
-pub fn Coder.write(edit self, times: [Stamp], readings: [Reading?]) -> List<u8> {
+// `readings` has a row for each time.
+pub data Moments { times: [Stamp], readings: [Reading?] }
+
+// One way to code a block, and the coder that it leaves.
+pub data Trial { bytes: List<u8>, next: Coder }
+
+// Codes the block with the profile in use and with one that's learned from it, and keeps the
+// shorter.
+pub fn Coder.best_trial(self, moments: Moments) -> Trial {
+  claim {
+    kept = @trial(moments, none).bytes
+    renewed = @trial(moments, @learn(moments)).bytes
+    result.bytes == if renewed.size < kept.size { renewed } else { kept }
+  }
+
+  (kept, renewed) =
+    parallel.both_complete(() => @trial(moments, none), () => @trial(moments, @learn(moments)))
+
+  if renewed.bytes.size < kept.bytes.size { renewed } else { kept }
+}
+
+// More moments than this would take longer, and teach little more.
+const learning_moments = 128
+
+fn Coder.learn(self, moments: Moments) -> Profile? {
+  count = min(moments.times.size, learning_moments)
+  learning.learn(List.filled_by(count, nth => {
+    row = moments.readings.chunk(nth * moments.times.size / count, @stations.size)
+    var observations = List<Observation>()
+    for sensor, cell in row {
+      temperature = @corrections.in_steps(cell else continue)
+      observations.push(Observation { station: @stations[sensor], temperature })
+    }
+
+    observations
+  }))
+}
+
+fn Coder.trial(self, moments: Moments, new_profile: Profile?) -> Trial {
+  var next = copy self
+  bytes = next.write(moments, new_profile)
+  Trial { bytes, next }
+}
+
+fn Coder.write(edit self, moments: Moments, new_profile: Profile?) -> List<u8> {
   var encoder = Encoder.new()
-  expected = List.filled(@sensor_count, 0)
-  for moment, stamp in times {
-    row = readings.chunk(moment, @sensor_count)
+  encoder.put_bit(edit @has_profile_odds, new_profile is not none)
+  if new_profile is some(profile) {
+    profile.write(edit encoder)
+    @adopt(profile)
+  }
+
+  var expected = List.filled(@stations.size, 0.0), observations = List<Observation>()
+  for moment, stamp in moments.times {
+    row = moments.readings.chunk(moment, @stations.size)
     @times.write(edit encoder, stamp)
     @outages.write(edit encoder, row)
+    if @profile is some(profile) {
+      @corrections.observe(@stations, row, edit observations)
+      @waves.write(edit encoder, profile, observations)
+      displace(profile, @stations, @waves.displacement(), edit expected)
+    }
+
     @corrections.write(edit encoder, expected, row)
   }
 
   encoder.finish()
 }
 
-// Appends the block's moments to `record`.
-pub fn Coder.read(edit self, bytes: [u8], moment_count: Int, edit record: Record) {
+// How the coder saw the water move. `lifts` has a number for each moment, which is how far the
+// whole string's water had risen, in nodes. `renewals` are the moments at which new profiles begin.
+pub data Movement { lifts: List<F64> = [], renewals: List<Int> = [] }
+
+// Appends the block's moments to `record` and `movement`.
+pub fn Coder.read(
+  edit self,
+  bytes: [u8],
+  moment_count: Int,
+  edit record: Record,
+  edit movement: Movement,
+) {
   var decoder = Decoder.new(bytes)
-  expected = List.filled(@sensor_count, 0)
+  if decoder.bit(edit @has_profile_odds) {
+    @adopt(Profile.read(edit decoder))
+    movement.renewals.push(record.times.size)
+  }
+
+  var expected = List.filled(@stations.size, 0.0)
   for _ in 0..moment_count {
     record.times.push(@times.read(edit decoder))
     @outages.read(edit decoder)
+    if @profile is some(profile) {
+      @waves.read(edit decoder, profile)
+      displace(profile, @stations, @waves.displacement(), edit expected)
+    }
+
+    movement.lifts.push(@waves.displacement()[0])
     @corrections.read(edit decoder, expected, @outages.is_working, edit record.readings)
   }
 
   if not decoder.is_at_end() { fail Impossible {} }
+}
+
+fn Coder.adopt(edit self, profile: Profile) {
+  @profile = profile
+  @waves.expect_jump()
+  @corrections.forget_departures()
+}
+
+fn displace(
+  profile: Profile,
+  stations: [Station],
+  displacement: Displacement,
+  edit expected: [F64],
+) {
+  for sensor, station in stations {
+    expected[sensor] = sample(profile.curve, station, displacement).0
+  }
 }

@@ -13,7 +13,7 @@ type Matrix = [[F64; shape_count]; shape_count]
 // The least-squares problem near `around`, as triangular equations for the next step.
 pub type Fit { around: Displacement, curvature: Matrix, pull: Displacement, cost: F64 }
 
-const max_rounds = 6
+const max_rounds = 10
 
 // Takes Gauss-Newton steps from `start`, and shortens any that makes things worse.
 pub fn fit(curve: Curve, observations: [Observation], prior: Prior, start: Displacement) -> Fit {

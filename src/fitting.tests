@@ -5,7 +5,7 @@ import ./record { Depth }
 const loose = Prior { center: at_rest, stiffness: [1e-3; shape_count] }
 
 fn thermocline() -> Curve {
-  arrays.filled_by(node => -100.0 * ((F64(node) - 96.0) / 30.0).tanh())
+  arrays.filled_by(node => -100.0 * ((F64(node) - 64.0) / 20.0).tanh())
 }
 
 fn observed(curve: Curve, displacement: Displacement) -> List<Observation> {
@@ -16,7 +16,7 @@ fn observed(curve: Curve, displacement: Displacement) -> List<Observation> {
 }
 
 test "it finds the displacement that moved the water" {
-  moved = [each(-25.0, 0.0, 3.0, 20.0), each(0.0, 4.0), each(0.0, -5.0), each(0.0, 2.0)]
+  moved = [each(-17.0, 0.0, 3.0, 13.0), each(0.0, 4.0), each(0.0, -5.0), each(0.0, 2.0)]
   found = fit(thermocline(), observed(thermocline(), moved), loose, at_rest).solution()
   for shape in 0..shape_count { expect (found[shape] - moved[shape]).abs() < 0.1 }
 }

@@ -4,7 +4,7 @@ import arrays
 import ./fitting { Observation, Prior }
 import ./profile { Curve, Displacement, Profile, at_rest, node_count, sample, shape_count }
 
-const rounds = 5
+const rounds = 3
 
 // About how many nodes each shape moves the water.
 const usual_sizes: Displacement = [20.0, 6.0, 4.0, 2.0]
@@ -36,7 +36,7 @@ pub fn learn(take moments: List<List<Observation>>) -> Profile? {
   }
 
   // A stride is about as far as a shape can be off before the misses show above the scatter.
-  Profile.new(curve, arrays.map(sharpness, sharp => 2.0 * scatter / sharp.sqrt()))
+  Profile.new(curve, arrays.map(sharpness, sharp => 1.75 * scatter / sharp.sqrt()))
 }
 
 // Makes the displacements average zero, so that the curve is that of the water at rest.
@@ -80,7 +80,7 @@ fn miss(observation: Observation, displacement: Displacement, curve: Curve) -> F
 
 // What a bend and a slope in the curve cost, beside a reading's miss. They carry the curve smoothly
 // across depths that no reading came from, and level it off beyond them.
-const bend_cost = 2.0
+const bend_cost = 20.0
 const slope_cost = 0.02
 
 // Returns the curve that's nearest to the readings, once each is moved to where its water rests.

@@ -1,24 +1,43 @@
-// Codes a moment's readings as corrections to what was expected of them.
+// Codes a moment's readings as corrections to what the displaced profile expects of them.
 //
-// Water that has mixed or turned over stays that way for a while. So each sensor's departure from
-// what was expected carries on to the next moment, and only a change in it costs anything.
+// Water that has mixed or turned over stays that way for a while, and usually covers more than one
+// sensor. So a reading's departure from the profile is predicted from the sensor's own earlier
+// departures, and from how the sensors before it have just surprised. Temperatures here are in
+// steps of the quantizer.
 import ./correction { Count, Quantizer, Side, Steps }
 import ./degrees { Reading }
+import ./filter { Filter }
+import ./fitting { Observation }
+import ./profile { Station }
 import ./range_coder { Decoder, Encoder, NumberOdds, Odds }
 import ./timeline { Impossible }
 
-// A level is a temperature in sixteenths of a count, so that predictions are finer than readings.
-pub const levels_per_count = 16
+// What is remembered of one sensor.
+type Track {
+  departure: F64 = 0.0,
+  trend: F64 = 0.0,     // The latest change in the departure.
+  usual: F64 = 0.0,     // A slow mean of the departures, such as an error of calibration.
+  unrest: Int = 0,      // A quick mean of its corrections' sizes, in 256ths of a step.
+  is_new: Bool = true,  // It has had no reading since the profile changed.
+}
 
-// `unrest` is a running mean of the steps in the sensor's corrections, in 256ths.
-type Track { departure: Int = 0, unrest: Int = 0 }
+// The corrections of the two sensors before this one, at this moment.
+data Nearby { last: Steps = 0, second_last: Steps = 0 }
 
-const unrest_classes = 12
-const nearby_classes = 3
+const clue_count = 5
+type Clues = [F64; clue_count]
 
+const unrest_classes = 20
+const nearby_classes = 4
+
+// Before it has learned, a filter expects a departure to fade to the usual one.
+const first_filter = Filter.new([0.8, 0.0, 0.2, 0.0, 0.0], 0.006)
+
+// Calm water and stirred water follow different rules, so each class of unrest learns its own.
 pub type Corrections {
   quantizer: Quantizer,
   tracks: List<Track>,
+  filters: [Filter<clue_count>; unrest_classes] = [first_filter; unrest_classes],
   steps_odds: List<NumberOdds> = List.filled(unrest_classes * nearby_classes, NumberOdds.new()),
   is_at_odds: Odds = Odds.new(),
   is_above_odds: [Odds; 2] = [Odds.new(); 2],
@@ -28,21 +47,51 @@ pub fn Corrections.new(quantizer: Quantizer, sensor_count: Size) -> Corrections 
   Corrections { quantizer, tracks: List.filled(sensor_count, Track {}) }
 }
 
-// `expected` has a level for each sensor.
-pub fn Corrections.write(edit self, edit encoder: Encoder, expected: [Int], row: [Reading?]) {
-  var nearby = 0
+pub fn Corrections.in_steps(self, reading: Reading) -> F64 {
+  F64(reading) / (F64(@quantizer.unit) * F64(@quantizer.step()))
+}
+
+// Departures from one profile say nothing about the next.
+pub fn Corrections.forget_departures(edit self) {
+  for edit track in @tracks { track = Track { unrest: track.unrest } }
+}
+
+// Lists what the waves should explain: each reading, without the departure that's expected of it.
+// A sensor in stirred water has less say.
+pub fn Corrections.observe(
+  self,
+  stations: [Station],
+  row: [Reading?],
+  edit observations: List<Observation>,
+) {
+  observations.clear()
   for sensor, cell in row {
     reading = cell else continue
-    count = @quantizer.count(reading)
-    prediction = @predict(sensor, expected[sensor])
-    steps = @quantizer.steps(prediction, count)
-    encoder.put_number(edit @steps_odds[@tracks[sensor].class(nearby)], steps)
+    track = @tracks[sensor]
+    departure = @filters[track.unrest_class()].predict(track.clues(Nearby {}))
+    unrest = F64(track.unrest) / 128.0
+    observations.push(Observation {
+      station: stations[sensor],
+      temperature: @in_steps(reading) - departure,
+      weight: 1.0 / (1.0 + unrest * unrest),
+    })
+  }
+}
 
-    center = @quantizer.center(prediction, steps)
+// `expected` has a temperature for each sensor.
+pub fn Corrections.write(edit self, edit encoder: Encoder, expected: [F64], row: [Reading?]) {
+  var nearby = Nearby {}
+  for sensor, cell in row {
+    count = @quantizer.count(cell else continue)
+    guess = @guess(sensor, expected[sensor], nearby)
+    steps = @quantizer.steps(guess.count, count)
+    encoder.put_number(edit @steps_odds[guess.odds_class], steps)
+
+    center = @quantizer.center(guess.count, steps)
     side = @quantizer.side(count)
     if @quantizer.side_of_bin(center) is none { @write_side(edit encoder, center, side) }
-    @tracks[sensor].learn(expected[sensor], @quantizer.restore(center, side), steps)
-    nearby = steps
+    @learn(sensor, guess, steps)
+    nearby = Nearby { last: steps, second_last: nearby.last }
   }
 }
 
@@ -50,34 +99,79 @@ pub fn Corrections.write(edit self, edit encoder: Encoder, expected: [Int], row:
 pub fn Corrections.read(
   edit self,
   edit decoder: Decoder,
-  expected: [Int],
+  expected: [F64],
   is_working: [Bool],
   edit readings: List<Reading?>,
 ) {
-  var nearby = 0
+  var nearby = Nearby {}
   for sensor, works in is_working {
     if not works {
       readings.push(none)
       continue
     }
 
-    prediction = @predict(sensor, expected[sensor])
-    number = decoder.number(edit @steps_odds[@tracks[sensor].class(nearby)])
-    steps = Steps.of(number) else fail Impossible {}
+    guess = @guess(sensor, expected[sensor], nearby)
+    steps = Steps.of(decoder.number(edit @steps_odds[guess.odds_class])) else fail Impossible {}
 
-    center = @quantizer.center(prediction, steps)
+    center = @quantizer.center(guess.count, steps)
     side = @quantizer.side_of_bin(center) else @read_side(edit decoder, center)
-    restored = @quantizer.restore(center, side)
-    @tracks[sensor].learn(expected[sensor], restored, steps)
-    nearby = steps
-    readings.push(@quantizer.reading(restored))
+    readings.push(@quantizer.reading(@quantizer.restore(center, side)))
+    @learn(sensor, guess, steps)
+    nearby = Nearby { last: steps, second_last: nearby.last }
   }
 }
 
-fn Corrections.predict(self, sensor: Int, expected: Int) -> Count {
-  level = expected + @tracks[sensor].departure
-  count = (level + levels_per_count / 2).floor_div(levels_per_count)
-  count.clamp(@quantizer.lowest, @quantizer.highest)
+// What both ends know of a reading before its correction. `departure` is that of `count`.
+data Guess { count: Count, departure: F64, clues: Clues, unrest_class: Int, odds_class: Int }
+
+inline fn Corrections.guess(self, sensor: Int, expected: F64, nearby: Nearby) -> Guess {
+  track = @tracks[sensor]
+  clues = track.clues(nearby)
+  unrest_class = track.unrest_class()
+  step = F64(@quantizer.step())
+  exact = (expected + @filters[unrest_class].predict(clues)) * step
+  count = exact.round().to_int_clamped(@quantizer.lowest, @quantizer.highest)
+  Guess {
+    count,
+    departure: F64(count) / step - expected,
+    clues,
+    unrest_class,
+    odds_class: unrest_class * nearby_classes + nearby.class(track.unrest),
+  }
+}
+
+inline fn Corrections.learn(edit self, sensor: Int, guess: Guess, steps: Steps) {
+  if steps != 0 {
+    @filters[guess.unrest_class].learn(guess.clues, F64(steps), 1.0)
+  }
+
+  edit track = @tracks[sensor]
+  departure = guess.departure + F64(steps)
+  if track.is_new {
+    track = Track { departure, usual: departure, unrest: track.unrest, is_new: false }
+  }
+
+  track.trend = departure - track.departure
+  track.departure = departure
+  track.usual += (departure - track.usual) / 16.0
+  track.unrest += (steps.abs() * 256 - track.unrest) >> 3
+}
+
+fn Track.clues(self, nearby: Nearby) -> Clues {
+  [@departure, @trend, @usual, F64(nearby.last), F64(nearby.second_last)]
+}
+
+// There are two classes for each doubling.
+fn Track.unrest_class(self) -> Int {
+  coarse = u64(min(@unrest / 8, 1 << 16))
+  min((coarse * coarse).bit_width(), unrest_classes - 1)
+}
+
+// Compares the neighbors' corrections with what's usual for this sensor.
+fn Nearby.class(self, unrest: Int) -> Int {
+  size = (2 * @last.abs() + @second_last.abs()) * 256
+  usual = max(unrest, 128)
+  Int(size > usual) + Int(size > 3 * usual) + Int(size > 7 * usual)
 }
 
 fn Corrections.write_side(edit self, edit encoder: Encoder, center: Int, side: Side) {
@@ -90,15 +184,4 @@ fn Corrections.read_side(edit self, edit decoder: Decoder, center: Int) -> Side 
   if @quantizer.can_equal_threshold() and decoder.bit(edit @is_at_odds) { return :at }
   is_above = decoder.bit(edit @is_above_odds[Int(@quantizer.side(center) == :above)])
   if is_above { :above } else { :below }
-}
-
-// Chooses the odds for a correction. `nearby` is the one that the sensor before has just had.
-fn Track.class(self, nearby: Int) -> Int {
-  unrest = min(u64(@unrest / 4).bit_width(), unrest_classes - 1)
-  unrest * nearby_classes + min(nearby.abs(), nearby_classes - 1)
-}
-
-fn Track.learn(edit self, expected: Int, restored: Count, steps: Steps) {
-  @departure = restored * levels_per_count - expected
-  @unrest += (steps.abs() * 256 - @unrest) >> 4
 }

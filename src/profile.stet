@@ -9,8 +9,8 @@ import ./timeline { Impossible }
 
 // A profile has evenly spaced nodes, and a position is a depth that's measured in them. It reaches
 // past both ends of the string, since waves bring water from there.
-pub const string_nodes = 96
-pub const margin_nodes = 48
+pub const string_nodes = 64
+pub const margin_nodes = 32
 pub const node_count = string_nodes + 2 * margin_nodes + 1
 
 // A moment has an amount for each of four shapes, in nodes. Its shapes lift the whole string, tilt

@@ -1,25 +1,25 @@
-// The string is from 2 m to 26 m, so a meter is four nodes.
-const span = Span { top: 2_000, height: 24_000 }
+// The string is from 2 m to 18 m, so a meter is four nodes.
+const span = Span { top: 2_000, height: 16_000 }
 
 // It's one step cooler at each node.
 fn cooling() -> Curve { arrays.filled_by(node => 500.0 - F64(node)) }
 
 test "a lift brings up cooler water" {
-  middle = span.station(14_000)
+  middle = span.station(10_000)
   expect span.meters_per_node() == 0.25
-  expect sample(cooling(), middle, at_rest) == (404.0, -1.0)
-  expect sample(cooling(), middle, [2.5, 0.0, 0.0, 0.0]) == (401.5, -1.0)
+  expect sample(cooling(), middle, at_rest) == (436.0, -1.0)
+  expect sample(cooling(), middle, [2.5, 0.0, 0.0, 0.0]) == (433.5, -1.0)
 }
 
 test "a tilt moves the string's ends opposite ways" {
   tilt = [0.0, 3.0, 0.0, 0.0]
-  expect [2_000, 14_000, 26_000].map(depth => span.station(Depth(depth)).lift(tilt))
+  expect [2_000, 10_000, 18_000].map(depth => span.station(Depth(depth)).lift(tilt))
     == [-3.0, 0.0, 3.0]
 }
 
 test "water from beyond the profile has the temperature at its end" {
   expect sample(cooling(), span.station(2_000), [-1e9, 0.0, 0.0, 0.0]).0 == 500.0
-  expect sample(cooling(), span.station(2_000), [1e9, 0.0, 0.0, 0.0]).0 == 308.0
+  expect sample(cooling(), span.station(2_000), [1e9, 0.0, 0.0, 0.0]).0 == 372.0
 }
 
 test "a profile reads back the same, whatever it was made from" (
