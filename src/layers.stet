@@ -1,0 +1,164 @@
+// Reduces an archive to what a chart shows: a column of water for each slice of time.
+import ./archive { Contents }
+import ./degrees { ticks_per_degree }
+import ./stamps { Stamp }
+
+// `temperatures` has a mean in degrees for each sensor, or none if it was failed throughout.
+// The lifts are the least and the greatest in the slice, in meters.
+pub data Column { temperatures: List<F64?>, least_lift: F64, most_lift: F64 }
+
+// A column is none where nothing was recorded.
+pub data Slices { start: Stamp, end: Stamp, moment_count: Size, columns: List<Column?> }
+
+type Totals { sums: List<F64>, counts: List<Int>, lifts: (F64, F64), first: Stamp, last: Stamp }
+
+// A pause of more than this many usual intervals is a gap in the record.
+const longest_pause = 3
+
+// Returns none if no moment is from `from` to `to`. The moments may be in any order.
+pub fn slices(contents: Contents, from: Stamp?, to: Stamp?, width: Size) -> Slices? {
+  require width >= 2
+
+  record = contents.record
+  times = record.times.filter(stamp => (from else stamp) <= stamp <= (to else stamp)).sorted()
+  start = try times.first()
+  end = try times.last()
+
+  sensor_count = record.heading.sensors.size
+  var totals = List<Totals?>.filled(width, none)
+  for moment, stamp in record.times {
+    if not (start <= stamp <= end) { continue }
+    lift = contents.movement.lifts[moment] * contents.header.span.meters_per_node()
+    x = (share(stamp, start, end) * F64(width - 1)).round().to_int_clamped(0, width - 1)
+    var total = totals[x].take() else Totals {
+      sums: List.filled(sensor_count, 0.0),
+      counts: List.filled(sensor_count, 0),
+      lifts: (lift, lift),
+      first: stamp,
+      last: stamp,
+    }
+
+    total.add(stamp, lift, record.row(moment))
+    totals[x] = total
+  }
+
+  columns = if start == end {
+    List.filled(width, totals[0]?.column())
+  } else {
+    bridged(totals, longest_pause * usual_interval(times))
+  }
+
+  Slices { start, end, moment_count: times.size, columns }
+}
+
+// How far a time is from `start` to `end`.
+pub fn share(stamp: Stamp, start: Stamp, end: Stamp) -> F64 {
+  if start == end { 0.0 } else { F64(stamp - start) / F64(end - start) }
+}
+
+fn usual_interval(sorted_times: [Stamp]) -> Int {
+  all = List.filled_by(sorted_times.size - 1, at => sorted_times[at + 1] - sorted_times[at])
+  intervals = all.filter(interval => interval > 0).sorted()
+  intervals[(intervals.size - 1) / 2]
+}
+
+fn Totals.add(edit self, stamp: Stamp, lift: F64, row: [degrees.Reading?]) {
+  @lifts = (min(@lifts.0, lift), max(@lifts.1, lift))
+  @first = min(@first, stamp)
+  @last = max(@last, stamp)
+  for sensor, cell in row {
+    @sums[sensor] += F64(cell else continue)
+    @counts[sensor] += 1
+  }
+}
+
+fn Totals.column(self) -> Column {
+  temperatures = List<F64?>.filled_by(@sums.size, sensor => {
+    if @counts[sensor] == 0 { return none }
+    @sums[sensor] / F64(@counts[sensor]) / F64(ticks_per_degree)
+  })
+
+  Column { temperatures, least_lift: @lifts.0, most_lift: @lifts.1 }
+}
+
+// Fills the columns that fall between two moments, unless those are further apart than `reach`.
+fn bridged(totals: [Totals?], reach: Int) -> List<Column?> {
+  var columns = totals.map(total => total?.column())
+  var previous: (Int, Totals)? = none
+  for x, slot in totals {
+    total = slot else continue
+    if previous is some((left, earlier)) and total.first - earlier.last <= reach {
+      for between in left + 1..x {
+        columns[between] =
+          blend(earlier.column(), total.column(), F64(between - left) / F64(x - left))
+      }
+    }
+
+    previous = (x, total)
+  }
+
+  columns
+}
+
+fn blend(left: Column, right: Column, way: F64) -> Column {
+  temperatures = List<F64?>.filled_by(left.temperatures.size, sensor => {
+    mix(try left.temperatures[sensor], try right.temperatures[sensor], way)
+  })
+
+  Column {
+    temperatures,
+    least_lift: mix(left.least_lift, right.least_lift, way),
+    most_lift: mix(left.most_lift, right.most_lift, way),
+  }
+}
+
+fn mix(from: F64, to: F64, way: F64) -> F64 { from + (to - from) * way }
+
+// Band 0 is from the threshold up to one interval above it, and band -1 is just below.
+pub data Bands { threshold: F64, interval: F64 }
+
+// Water at the threshold isn't above it.
+pub fn Bands.of(self, temperature: F64) -> Int {
+  intervals = ((temperature - @threshold) / @interval).ceil()
+  (intervals.to_int() else panic("temperatures are finite")) - 1
+}
+
+// The temperature at which a band begins.
+pub fn Bands.edge(self, band: Int) -> F64 { @threshold + F64(band) * @interval }
+
+// A stretch of depths, in meters, whose water is in one band. It has none beside a failed sensor.
+pub data Layer { top: F64, bottom: F64, band: Int? }
+
+// Cuts a column into layers. `sensors` has each one's depth and temperature, from the top down.
+pub fn layers(sensors: [(F64, F64?)], bands: Bands) -> List<Layer> {
+  var found = List<Layer>()
+  for at in 1..sensors.size {
+    (top, above) = sensors[at - 1]
+    (bottom, below) = sensors[at]
+    if (above, below) is (some(upper), some(lower)) {
+      var depth = top, band = bands.of(upper)
+      while band != bands.of(lower) {
+        next = band + (bands.of(lower) - band).sign()
+        crossing = mix(top, bottom, (bands.edge(max(band, next)) - upper) / (lower - upper))
+        extend(edit found, Layer { top: depth, bottom: crossing, band })
+        (depth, band) = (crossing, next)
+      }
+
+      extend(edit found, Layer { top: depth, bottom, band })
+    } else {
+      middle = mix(top, bottom, 0.5)
+      extend(edit found, Layer { top, bottom: middle, band: above.map(value => bands.of(value)) })
+      extend(edit found, Layer { top: middle, bottom, band: below.map(value => bands.of(value)) })
+    }
+  }
+
+  found
+}
+
+fn extend(edit found: List<Layer>, layer: Layer) {
+  if found.size > 0 and found[found.size - 1].band == layer.band {
+    found[found.size - 1].bottom = layer.bottom
+  } else {
+    found.push(layer)
+  }
+}
