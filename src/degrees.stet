@@ -87,3 +87,8 @@ pub fn write(edit out: List<u8>, reading: Reading, places: Places) {
     fraction = fraction * 10 % ticks_per_degree
   }
 }
+
+type Exact = Decimal(7)
+
+// Writes a number of ticks in degrees, with no more places than it needs.
+pub fn text(ticks: Int) -> Text { Exact.units(ticks).text().without_trailing_zeros() }

@@ -3,14 +3,17 @@ import cli
 import io
 import system
 import ./archive { BlockSize, Contents }
+import ./chart
 import ./correction { Limits, Threshold, Tolerance }
 import ./record { Record }
 import ./sheet
+import ./stamps { Stamp }
 
 // Compresses a string of thermometers as one temperature profile, lifted and lowered by waves.
 type Command =
-  | pack(readings: cli.FileOrDash, Packing)  // compress a CSV table of temperatures
-  | unpack(archive: cli.FileOrDash, Output)  // restore the table
+  | pack(readings: cli.FileOrDash, Packing)   // compress a CSV table of temperatures
+  | unpack(archive: cli.FileOrDash, Output)   // restore the table
+  | chart(archive: cli.FileOrDash, Charting)  // draw the layers' movement as SVG
 
 // This has one place fewer than a tick, so a threshold is an even number of ticks.
 type Degrees = Decimal(6)
@@ -28,6 +31,12 @@ data Output {
   out: cli.File?,  // where to save it, in place of standard output
 }
 
+data Charting {
+  out: cli.File?,  // where to save it, in place of standard output
+  from: Text?,     // the first time to show
+  to: Text?,       // the last time to show
+}
+
 Command is cli.Cli
 
 Packing is cli.Cli {
@@ -38,6 +47,7 @@ Packing is cli.Cli {
 }
 
 Output is cli.Cli { out as "-o --out" }
+Charting is cli.Cli { out as "-o --out", from as "--from TIME", to as "--to TIME" }
 
 table Blame   | exit_code: u8 {
   bad_input   | 1
@@ -65,6 +75,7 @@ fn run(command: Command) fails Failure {
       contents = open_archive(file, output.out)
       emit(output.out, add => sheet.write(contents.record, add))
     }
+    :chart(file, charting) => draw_chart(file, charting)
   }
 }
 
@@ -84,6 +95,26 @@ fn pack(file: cli.FileOrDash, packing: Packing) fails Failure {
   }
 
   emit(packing.out, add => add(packed))
+}
+
+fn draw_chart(file: cli.FileOrDash, charting: Charting) fails Failure {
+  contents = open_archive(file, charting.out)
+  style = contents.record.heading.time_style
+  svg = chart.draw(contents, read_time(charting.from, style), read_time(charting.to, style))
+    else fail Failure { blame: :bad_input, message: "there are no moments to chart" }
+  emit(charting.out, add => add(svg))
+}
+
+fn read_time(option: Text?, style: stamps.Style) -> Stamp? fails Failure {
+  text = try option
+  if stamps.parse(text) is some((stamp, its_style)) and its_style.is_comparable(style) {
+    return stamp
+  }
+
+  fail Failure {
+    blame: :bad_command,
+    message: "'{text}' isn't a time like the archive's, such as {stamps.text(0, style)}",
+  }
 }
 
 fn read_sheet(file: cli.FileOrDash, missing_codes: [Text]) -> (Record, Bool) fails Failure {

@@ -75,6 +75,19 @@ test "readings finer than a tick need some tolerance, and keep their side" with 
   })
 }
 
+test "a chart shows the whole record, or a range of its times" with scenarios {
+  with_tool(() => {
+    expect packed("--tolerance 0.02").exit_code == 0
+    expect run_command("chart reef").stdout.contains(">3 moments.")
+    expect run_command("chart reef --from 2026-03-01T06:01Z -o svg") == CommandResult {}
+    expect (read_file("svg") else "").contains(">2 moments.")
+    expect run_command("chart reef --to 2026-02-01T00:00Z")
+      == refused(1, "there are no moments to chart")
+    expect run_command("chart reef --to 60")
+      == refused(2, "'60' isn't a time like the archive's, such as 1970-01-01T00:00:00Z")
+  })
+}
+
 test "each kind of failure has its exit code" with scenarios {
   with_tool(() => {
     expect run_command("unpack in") == refused(1, "in: this isn't a reef archive")
