@@ -5,6 +5,7 @@ import system
 import ./archive { BlockSize, Contents }
 import ./chart
 import ./correction { Limits, Threshold, Tolerance }
+import ./degrees
 import ./record { Record }
 import ./sheet
 import ./stamps { Stamp }
@@ -14,6 +15,7 @@ type Command =
   | pack(readings: cli.FileOrDash, Packing)   // compress a CSV table of temperatures
   | unpack(archive: cli.FileOrDash, Output)   // restore the table
   | chart(archive: cli.FileOrDash, Charting)  // draw the layers' movement as SVG
+  | info(archive: cli.FileOrDash)             // say what an archive holds, and within what limits
 
 // This has one place fewer than a tick, so a threshold is an even number of ticks.
 type Degrees = Decimal(6)
@@ -76,6 +78,10 @@ fn run(command: Command) fails Failure {
       emit(output.out, add => sheet.write(contents.record, add))
     }
     :chart(file, charting) => draw_chart(file, charting)
+    :info(file) => {
+      contents = open_archive(file, none)
+      emit(none, add => add(describe(contents)))
+    }
   }
 }
 
@@ -103,6 +109,23 @@ fn draw_chart(file: cli.FileOrDash, charting: Charting) fails Failure {
   svg = chart.draw(contents, read_time(charting.from, style), read_time(charting.to, style))
     else fail Failure { blame: :bad_input, message: "there are no moments to chart" }
   emit(charting.out, add => add(svg))
+}
+
+fn describe(contents: Contents) -> Text {
+  (header, record) = (contents.header, contents.record)
+  missing = record.readings.count(cell => cell is none)
+  hot = record.readings.count(cell => cell is some(reading) and reading > header.limits.threshold)
+  """
+    sensors    {header.heading.sensors.size}
+    moments    {header.moment_count}
+    readings   {record.readings.size - missing}
+    missing    {missing}
+    tolerance  {degrees.text(header.limits.tolerance)}
+    threshold  {degrees.text(header.limits.threshold)}
+    above it   {hot}
+    profiles   {contents.movement.renewals.size}
+
+    """
 }
 
 fn read_time(option: Text?, style: stamps.Style) -> Stamp? fails Failure {

@@ -88,6 +88,23 @@ test "a chart shows the whole record, or a range of its times" with scenarios {
   })
 }
 
+test "info counts the hot readings exactly, whatever the tolerance" with scenarios {
+  with_tool(() => {
+    expect packed("--tolerance 0.25").exit_code == 0
+    expect run_command("info reef").stdout == """
+      sensors    3
+      moments    3
+      readings   8
+      missing    1
+      tolerance  0.25
+      threshold  29.5
+      above it   1
+      profiles   0
+
+      """
+  })
+}
+
 test "each kind of failure has its exit code" with scenarios {
   with_tool(() => {
     expect run_command("unpack in") == refused(1, "in: this isn't a reef archive")
