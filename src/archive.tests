@@ -1,6 +1,8 @@
 import ./degrees { Places }
 import ./moorings { layered, swell, usual_limits }
+import ./range_coder
 import ./record { Sensor }
+import ./sheet
 import ./stamps { Stamp }
 
 // This states the rules again, and shares nothing with the check in `pack`.
@@ -168,4 +170,34 @@ test "a sensor that fails partway doesn't call for a new profile" {
   })
 
   expect renewals(record) == [0]
+}
+
+// A plain coder, with no profile. It corrects each sensor's last reading.
+fn plain_size(record: Record, limits: Limits) -> Int {
+  quantizer = Quantizer.new(limits, record.heading.places)
+  var encoder = range_coder.Encoder.new()
+  for column in 0..record.heading.sensors.size {
+    var odds = range_coder.NumberOdds.new(), last = 0
+    for moment in 0..record.times.size {
+      steps = quantizer.steps(last, quantizer.count(record.row(moment)[column] else continue))
+      encoder.put_number(edit odds, steps)
+      last = quantizer.center(last, steps)
+    }
+  }
+
+  encoder.finish().size
+}
+
+test "on waves, it's several times smaller than a plain coder" {
+  record = moorings.wavy(24, 500)
+  expect pack(record, usual_limits, usual_block_size).size * 4 < plain_size(record, usual_limits)
+}
+
+// The decoder's predictions are part of the format. If this fails, the change needs a new version.
+const version1: [u8] = embed "../test/version1.reef"
+
+test "an archive from the first version still restores the same table" {
+  var checksum = u32(0)
+  sheet.write(unpack(version1).record, line => { checksum = crc.crc32(checksum, line) })
+  expect checksum == 0xe853bc4c
 }

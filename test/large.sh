@@ -1,0 +1,25 @@
+#!/bin/sh
+# Runs each command on a year of 48 sensors that are read every minute, which is 25 million readings.
+set -eu
+here=$(dirname "$0")
+
+# The year is one week, 52 times over.
+python3 "$here/mooring.py" 10080 48 > week.csv
+awk 'NR == 1 { print; next }
+  { rows[NR - 2] = substr($0, index($0, ",")) }
+  END { for (minute = 0; minute < 52 * 10080; minute++) print minute * 60 rows[minute % 10080] }' \
+  week.csv > year.csv
+
+"$PROGRAM" pack year.csv -o year.reef --tolerance 0.02 --threshold 29
+# It takes about half a bit for each reading.
+test "$(wc -c < year.reef)" -lt 1700000
+
+"$PROGRAM" unpack year.reef -o restored.csv
+for table in year restored; do awk 'NR % 20 == 1' $table.csv > $table.sample; done
+python3 "$here/compare.py" year.sample restored.sample 0.02 29
+
+hot=$(awk -F, 'NR > 1 { for (i = 2; i <= NF; i++) if ($i != "" && $i > 29) n++ } END { print 52 * n }' week.csv)
+"$PROGRAM" info year.reef | grep -qx "above it   $hot"
+
+"$PROGRAM" chart year.reef -o year.svg
+python3 -c 'import xml.etree.ElementTree as tree; tree.parse("year.svg")'
