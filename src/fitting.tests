@@ -1,11 +1,10 @@
-import arrays
 import ./profile { Span }
 import ./record { Depth }
 
 const loose = Prior { center: at_rest, stiffness: [1e-3; shape_count] }
 
 fn thermocline() -> Curve {
-  arrays.filled_by(node => -100.0 * ((F64(node) - 64.0) / 20.0).tanh())
+  profile.per_node(node => -100.0 * ((F64(node) - 64.0) / 20.0).tanh())
 }
 
 fn observed(curve: Curve, displacement: Displacement) -> List<Observation> {

@@ -1,8 +1,9 @@
 // Learns a profile from some moments, by fitting the curve and the displacements to each other in
 // turn. Only the encoder does this.
-import arrays
 import ./fitting { Observation, Prior }
-import ./profile { Curve, Displacement, Profile, at_rest, node_count, sample, shape_count }
+import ./profile {
+  Curve, Displacement, Profile, at_rest, node_count, per_shape, sample, shape_count,
+}
 
 const rounds = 3
 
@@ -20,7 +21,7 @@ pub fn learn(take moments: List<List<Observation>>) -> Profile? {
   for _ in 0..rounds {
     prior = Prior {
       center: at_rest,
-      stiffness: arrays.map(usual_sizes, size => scatter * scatter / (size * size)),
+      stiffness: per_shape(shape => (scatter / usual_sizes[shape]).powi(2)),
     }
 
     sharpness = at_rest
@@ -36,7 +37,7 @@ pub fn learn(take moments: List<List<Observation>>) -> Profile? {
   }
 
   // A stride is about as far as a shape can be off before the misses show above the scatter.
-  Profile.new(curve, arrays.map(sharpness, sharp => 1.75 * scatter / sharp.sqrt()))
+  Profile.new(curve, per_shape(shape => 1.75 * scatter / sharpness[shape].sqrt()))
 }
 
 // Makes the displacements average zero, so that the curve is that of the water at rest.

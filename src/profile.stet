@@ -2,7 +2,6 @@
 //
 // The decoder repeats this arithmetic, so it's part of the format. It uses only the float
 // operations that IEEE 754 rounds exactly, which give the same bits on every machine.
-import arrays
 import ./range_coder { Decoder, Encoder, NumberOdds }
 import ./record { Depth }
 import ./timeline { Impossible }
@@ -18,6 +17,12 @@ pub const node_count = string_nodes + 2 * margin_nodes + 1
 pub const shape_count = 4
 pub type Displacement = [F64; shape_count]
 pub const at_rest: Displacement = [0.0; shape_count]
+
+pub inline fn per_shape(amount: fn(Int) -> F64) -> Displacement {
+  var amounts = at_rest
+  for shape in 0..shape_count { amounts[shape] = amount(shape) }
+  amounts
+}
 
 // The depths of the top and bottom sensors that ever work.
 pub data Span { top: Depth, height: Depth } where height > 0
@@ -53,6 +58,12 @@ pub inline fn Station.source(self, displacement: Displacement) -> (Int, F64) {
 // A temperature at each node. Temperatures here are in steps of the quantizer.
 pub type Curve = [F64; node_count]
 
+pub fn per_node(temperature: fn(Int) -> F64) -> Curve {
+  var curve = [0.0; node_count]
+  for node in 0..node_count { curve[node] = temperature(node) }
+  curve
+}
+
 // Returns the temperature at a station, and how much it changes for each node of lift.
 pub inline fn sample(curve: Curve, station: Station, displacement: Displacement) -> (F64, F64) {
   (node, share) = station.source(displacement)
@@ -75,10 +86,9 @@ pub type Profile { pub readonly curve: Curve, stride_codes: [StrideCode; shape_c
 
 // Rounds a curve, and the strides of its displacements, to what can be stored.
 pub fn Profile.new(curve: Curve, strides: Displacement) -> Profile {
-  Profile {
-    curve: arrays.map(curve, value => F64(grains(value)) * grain),
-    stride_codes: arrays.map(strides, wanted => nearest_code(wanted)),
-  }
+  var stride_codes = [StrideCode(0); shape_count]
+  for shape, wanted in strides { stride_codes[shape] = nearest_code(wanted) }
+  Profile { curve: per_node(node => F64(grains(curve[node])) * grain), stride_codes }
 }
 
 fn grains(value: F64) -> Grains {
@@ -93,7 +103,7 @@ fn nearest_code(wanted: F64) -> StrideCode {
   max_stride_code
 }
 
-pub fn Profile.strides(self) -> Displacement { arrays.map(@stride_codes, code => stride(code)) }
+pub fn Profile.strides(self) -> Displacement { per_shape(shape => stride(@stride_codes[shape])) }
 
 // Each node is coded as its distance from the line through the two before it.
 pub fn Profile.write(self, edit encoder: Encoder) {

@@ -2,7 +2,7 @@
 const span = Span { top: 2_000, height: 16_000 }
 
 // It's one step cooler at each node.
-fn cooling() -> Curve { arrays.filled_by(node => 500.0 - F64(node)) }
+fn cooling() -> Curve { per_node(node => 500.0 - F64(node)) }
 
 test "a lift brings up cooler water" {
   middle = span.station(10_000)
@@ -26,7 +26,7 @@ test "a profile reads back the same, whatever it was made from" (
   values: [F64; 5],
   strides: Displacement,
 ) {
-  profile = Profile.new(arrays.filled_by(node => values[node % 5]), strides)
+  profile = Profile.new(per_node(node => values[node % 5]), strides)
   var encoder = Encoder.new()
   profile.write(edit encoder)
   bytes = encoder.finish()

@@ -2,7 +2,6 @@
 //
 // Both ends keep an interval of 32-bit numbers, and split it by the odds of each bit. Once the ends
 // of the interval agree in their top byte, that byte is final. There are no carries.
-import arrays
 
 // The chance that a bit is set, in 65536ths.
 type Chance = u16 where 32 <= it <= 65_504
@@ -10,7 +9,13 @@ type Chance = u16 where 32 <= it <= 65_504
 // New odds learn quickly, and settle as they see more bits.
 const settled = 126
 type Seen = u8 where it <= settled
-const rates: [u16; settled + 1] = arrays.filled_by(seen => u16(65_536 / (seen + 2)))
+const rates = learning_rates()
+
+fn learning_rates() -> [u16; settled + 1] {
+  var found = [u16(0); settled + 1]
+  for seen in 0..=settled { found[seen] = u16(65_536 / (seen + 2)) }
+  found
+}
 
 pub type Odds { chance: Chance = 32_768, seen: Seen = 0 }
 

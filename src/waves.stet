@@ -1,8 +1,7 @@
 // Codes each moment's displacement, as whole strides from where its recent motion was leading.
-import arrays
 import ./filter { Filter }
 import ./fitting { Observation, Prior }
-import ./profile { Displacement, Profile, at_rest, node_count, shape_count }
+import ./profile { Displacement, Profile, node_count, per_shape, shape_count }
 import ./range_coder { Decoder, Encoder, NumberOdds }
 
 const history = 8
@@ -52,7 +51,7 @@ pub fn Waves.expect_jump(edit self) {
   for edit motion in @motions { motion.is_jumping = true }
 }
 
-pub fn Waves.displacement(self) -> Displacement { arrays.map(@motions, motion => motion.amount) }
+pub fn Waves.displacement(self) -> Displacement { per_shape(shape => @motions[shape].amount) }
 
 pub fn Waves.write(
   edit self,
@@ -61,10 +60,10 @@ pub fn Waves.write(
   observations: [Observation],
 ) {
   strides = profile.strides()
-  forecast = arrays.map(@motions, motion => motion.forecast())
+  forecast = per_shape(shape => @motions[shape].forecast())
 
   // Straying from the forecast costs bits, and most for a shape that seldom does.
-  stiffness: Displacement = arrays.filled_by(shape => {
+  stiffness = per_shape(shape => {
     variance = if @motions[shape].is_jumping { jump_variance } else { @motions[shape].variance }
     reading_variance / (variance + strides[shape] * strides[shape])
   })
