@@ -15,3 +15,15 @@ SPEC.md is a short brief, so these were decided without the owner.
 5. A new profile is stored when the trial shows that it saves bytes, and only then.
 6. Each reading comes back with its own time and depth.
 7. A damaged archive is refused, and never read as other temperatures.
+
+## Other rules
+- A block is 512 moments. A tie in its trial keeps the old profile, and the first profile has to win a trial too, so a very short record may have none.
+- A reading is from -50 to 150 degrees. Any other number is refused unless `--missing` names it, so that a logger's -999 is never taken for water.
+- Readings come back with as many decimal places as the longest had, up to 7. If any had more, the archive's tolerance is 0.0000001 less than was asked, and a tolerance of 0 is refused.
+- The tolerance and the threshold have no defaults, and at most 6 decimal places.
+- A missing reading comes back as an empty cell, whatever marked it.
+- Times are kept to the microsecond, and a finer time or a leap second is refused. They come back in the first row's style and zone, and one table can't mix seconds, times with a zone and times without.
+- Rows and columns may be in any order, which is kept. Times and depths may repeat. Blank lines are dropped.
+- An output file is replaced all at once, and is never the input file.
+- The chart's layers are drawn from the restored readings, and its lift from the stored displacements. The lift is measured from the profile in use, so it may jump at a new one.
+- The chart leaves a pause of more than three usual intervals blank.
