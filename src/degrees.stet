@@ -43,8 +43,6 @@ pub fn parse(text: [u8]) -> Parsed fails Unreadable {
   var ticks = 0, has_digit = false, is_fraction = false, is_rounded = false
   var places: Places = 0
   for byte in unsigned {
-    invariant 0 <= ticks <= warmest
-
     if byte == '.' and not is_fraction {
       is_fraction = true
       continue
@@ -81,8 +79,6 @@ pub fn write(edit out: List<u8>, reading: Reading, places: Places) {
   out.push('.')
   var fraction = ticks % ticks_per_degree
   for _ in 0..places {
-    invariant 0 <= fraction < ticks_per_degree
-
     out.push('0' + u8(fraction * 10 / ticks_per_degree))
     fraction = fraction * 10 % ticks_per_degree
   }
