@@ -194,10 +194,20 @@ test "on waves, it's several times smaller than a plain coder" {
 }
 
 // The decoder's predictions are part of the format. If this fails, the change needs a new version.
-const version1: [u8] = embed "../test/version1.reef"
+const saved_files = embed "../test/archives/"
 
-test "an archive from the first version still restores the same table" {
+fn saved_file(name: Str) -> [u8] {
+  (saved_files.first_where(file => file.0 == name) else panic("{name} is saved")).1
+}
+
+test "archives from the first version still restore the same tables" {
+  listed = saved_file("restored.txt").utf8_lossy().lines().filter(line => not line.starts_with("#"))
+  expect listed.size == saved_files.count(file => file.0.ends_with(".reef"))
+
+  row = listed[each(0..listed.size)].words().list()
+  contents = unpack(saved_file(row[0]))
   var checksum = u32(0)
-  sheet.write(unpack(version1).record, line => { checksum = crc.crc32(checksum, line) })
-  expect checksum == 0xe853bc4c
+  sheet.write(contents.record, line => { checksum = crc.crc32(checksum, line) })
+  expect checksum.hex(8) == row[1]
+  expect contents.movement.renewals.size == row[2].to_int()
 }
