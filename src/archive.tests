@@ -121,16 +121,7 @@ test "steady water needs one profile, however it's moved" {
 }
 
 test "water that changes gets a new profile, from that block on" {
-  record = moorings.sampled(24, 400, (depth, minute) => {
-    source = depth + swell(minute)
-    if minute < 200 {
-      layered(source)
-    } else {
-      (layered(source, 5.0) + layered(source, 19.0)) / 2.0
-    }
-  })
-
-  expect renewals(record) == [0, 200]
+  expect renewals(moorings.changing(24, 400, 200)) == [0, 200]
 }
 
 test "still water isn't worth a profile" {

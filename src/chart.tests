@@ -1,6 +1,7 @@
 import ./degrees { Reading }
 import ./moorings { layered, swell, usual_limits }
-import ./record { Depth, Record }
+import ./pictures { Picture, place }
+import ./record { Depth, Heading, Record }
 
 fn chart_of(record: Record) -> Text? {
   draw(archive.unpack(archive.pack(record, usual_limits, 100)), none, none)
@@ -43,4 +44,140 @@ test "any record with a moment can be drawn" (
   svg = chart_of(record)
   expect (svg is none) == record.times.is_empty()
   expect not (svg else "").contains("NaN") and not (svg else "").contains("inf")
+}
+
+const minute = 60_000_000
+
+fn picture_of(record: Record, from: Stamp? = none, to: Stamp? = none) -> Picture {
+  contents = archive.unpack(archive.pack(record, usual_limits, 100))
+  pictures.read(draw(contents, from, to) else panic("there are moments"))
+}
+
+test "depth runs down the page, lift up it and time across it, each in even steps" {
+  picture = picture_of(moorings.wavy(24, 61))
+  expect place(picture.depths, 1.0) < place(picture.depths, 24.0)
+  expect place(picture.depths, 24.0) < place(picture.lifts, 3.0)
+  expect place(picture.lifts, 3.0) < place(picture.lifts, -3.0)
+  expect place(picture.times, 0.0) < place(picture.times, 3600.0)
+  for axis in [picture.depths, picture.lifts, picture.times] {
+    expect axis.size >= 3
+    for tick in axis {
+      expect (place(axis, pictures.number(tick.label)) - tick.at).abs() <= 1.0
+    }
+  }
+}
+
+// Returns the same water, with its columns from the deepest up and its rows from the latest back.
+fn backward(record: Record) -> Record {
+  Record {
+    heading: Heading { ..record.heading, sensors: record.heading.sensors.reversed() },
+    times: record.times.reversed(),
+    readings: record.readings.reversed(),
+  }
+}
+
+test "the legend gives each sensor's temperature, at its depth and time" {
+  wavy = moorings.wavy(24, 61)
+  record = if each(false, true) { backward(wavy) } else { wavy }
+  (from, to) = each((0, 60), (20, 45))
+  picture = picture_of(record, Stamp(from * minute), Stamp(to * minute))
+  edges = picture.legend.filter_map(swatch => swatch.label.to_float())
+
+  // This allows for the tolerance, and for how far the water moves in a pixel.
+  margin = 0.1
+  for moment in from + 1..to {
+    for meters in 1..=24 {
+      temperature = layered(F64(meters) + swell(moment))
+      band = picture.swatch_at(F64(moment), F64(meters)) else panic("there's water there")
+      expect temperature > edges[band] - margin
+      expect band == 0 or temperature < edges[band - 1] + margin
+    }
+  }
+}
+
+test "a single sensor's water is drawn too" {
+  picture = picture_of(moorings.sampled(1, 11, (_, moment) => 26.5 + 0.1 * F64(moment)))
+  expect picture.swatch_at(9.0, 1.5) is some(hot)
+    and picture.swatch_at(1.0, 1.5) is some(cool)
+    and hot < cool
+}
+
+test "the legend is orange or red above the threshold, and blue below it" {
+  legend = picture_of(moorings.wavy(24, 61)).legend
+  expect legend.any(swatch => swatch.label == "27")
+  for at, swatch in legend {
+    expect swatch.color.size == 7 and legend.count(other => other.color == swatch.color) == 1
+    expect at == 0 or legend[at - 1].top < swatch.top
+    edge = swatch.label.to_float() else continue
+    (red, blue) = (swatch.color[1..3], swatch.color[5..7])
+    expect (red > blue) == (edge >= 27.0)
+  }
+}
+
+// Whether the lift's line passes within some meters of a lift.
+fn line_passes(picture: Picture, moment: Int, lift: F64, margin: F64) -> Bool {
+  (top, bottom) = picture.line_at(F64(moment)) else return false
+  top <= place(picture.lifts, lift - margin) and place(picture.lifts, lift + margin) <= bottom
+}
+
+test "the lift's line rises and falls with the real waves" {
+  picture = picture_of(moorings.wavy(24, 100))
+  for moment in 1..99 {
+    expect line_passes(picture, moment, swell(moment), 0.25)
+    expect not line_passes(picture, moment, swell(moment) + 1.0, 0.25)
+    expect not line_passes(picture, moment, swell(moment) - 1.0, 0.25)
+  }
+}
+
+test "where a column holds many moments, the line reaches their crests and troughs" {
+  // A hundred moments are a second apart, so they share the first column.
+  var record = moorings.wavy(24, 101)
+  for moment in 0..100 { record.times[moment] = Stamp(moment * 1_000_000) }
+  record.times[100] = 10_000 * minute
+
+  picture = picture_of(record)
+  expect line_passes(picture, 0, each(-2.8, 2.8), 0.25)
+  expect not line_passes(picture, 0, each(-3.6, 3.6), 0.25)
+}
+
+test "a failed sensor is gray at its own depth and times, and a pause is blank" {
+  var record = moorings.sampled(5, 60, (depth, moment) => {
+    if depth == 2.0 and 10 <= moment <= 20 { none } else { 28.0 - depth }
+  })
+
+  // Three intervals pass after the minute 29, and four after the minute 41.
+  for moment, edit stamp in record.times {
+    stamp = Stamp(stamp + (2 * Int(moment >= 30) + 3 * Int(moment >= 40)) * minute)
+  }
+
+  picture = picture_of(record)
+  gray = picture.legend.find_where(swatch => swatch.label == "failed")
+  expect picture.swatch_at(each(10.0, 20.0), each(1.6, 2.4)) == gray
+  for (moment, meters) in [(8.0, 2.0), (22.0, 2.0), (15.0, 1.4), (15.0, 2.6), (15.0, 4.0)] {
+    expect picture.swatch_at(moment, meters) != gray
+  }
+
+  expect picture.swatch_at(30.5, 3.0) is not none and picture.line_at(30.5) is not none
+  expect picture.column(43.0).is_empty()
+}
+
+test "a triangle marks the time of each new profile that's in the range" {
+  record = moorings.changing(24, 400, 200)
+  (from, renewals) = each((0, [0, 200][..]), (150, [200][..]))
+  picture = picture_of(record, Stamp(from * minute))
+  expect picture.triangles.size == renewals.size
+  for at, moment in renewals {
+    expect (picture.triangles[at] - place(picture.times, F64(moment * 60))).abs() <= 2.0
+  }
+}
+
+test "times are marked at round times of the record's own zone" {
+  var record = moorings.sampled(2, 301, (_, _) => 26.0)
+  record.heading.time_style = :calendar(false, 345)
+  times = picture_of(record).times
+  expect times.map(tick => tick.label)
+    == ["06", "07", "08", "09", "10"].map(hour => "1970-01-01T{hour}:00:00+05:45")
+
+  // The record begins at 05:45, and the plot is 1,080 pixels for 300 minutes.
+  expect times[0].at == F64(left + 54)
 }

@@ -47,3 +47,15 @@ pub fn swell(minute: Int) -> F64 {
 pub fn wavy(sensor_count: Size, moment_count: Size) -> Record {
   sampled(sensor_count, moment_count, (depth, minute) => layered(depth + swell(minute)))
 }
+
+// Wavy water whose one thermocline becomes two at the minute `change`.
+pub fn changing(sensor_count: Size, moment_count: Size, change: Int) -> Record {
+  sampled(sensor_count, moment_count, (depth, minute) => {
+    source = depth + swell(minute)
+    if minute < change {
+      layered(source)
+    } else {
+      (layered(source, 5.0) + layered(source, 19.0)) / 2.0
+    }
+  })
+}
