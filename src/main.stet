@@ -86,8 +86,7 @@ fn run(command: Command) fails Failure {
 }
 
 fn pack(file: cli.FileOrDash, packing: Packing) fails Failure {
-  refuse_overwrite(file, packing.out)
-  (record, is_rounded) = read_sheet(file, packing.missing)
+  (record, is_rounded) = read_sheet(file, packing)
 
   // Rounding moved some readings by less than a tick, which comes out of the tolerance.
   tolerance = Tolerance.of(packing.tolerance.units * 10 - Int(is_rounded)) else fail Failure {
@@ -140,10 +139,11 @@ fn read_time(option: Text?, style: stamps.Style) -> Stamp? fails Failure {
   }
 }
 
-fn read_sheet(file: cli.FileOrDash, missing_codes: [Text]) -> (Record, Bool) fails Failure {
+fn read_sheet(file: cli.FileOrDash, packing: Packing) -> (Record, Bool) fails Failure {
+  input = open_input(file, packing.out)
   {
-    var reader = sheet.Reader.new(missing_codes)
-    io.reader_or_stdin(file.path()).each_line(line => reader.add_line(line))
+    var reader = sheet.Reader.new(packing.missing)
+    input.each_line(line => reader.add_line(line))
     is_rounded = reader.is_rounded
     (reader.finish(), is_rounded)
   } catch e {
@@ -155,10 +155,8 @@ fn read_sheet(file: cli.FileOrDash, missing_codes: [Text]) -> (Record, Bool) fai
 }
 
 fn open_archive(file: cli.FileOrDash, out: cli.File?) -> Contents fails Failure {
-  refuse_overwrite(file, out)
-  packed = io.reader_or_stdin(file.path()).read_all() catch e {
-    fail Failure { blame: :bad_command, message: "{e}" }
-  }
+  input = open_input(file, out)
+  packed = input.read_all() catch e { fail Failure { blame: :bad_command, message: "{e}" } }
 
   archive.unpack(packed) catch refusal {
     fail Failure { blame: :bad_input, message: "{file.text()}: {refusal.message}" }
@@ -166,15 +164,24 @@ fn open_archive(file: cli.FileOrDash, out: cli.File?) -> Contents fails Failure 
 }
 
 // Packing loses detail, so an output mustn't replace what it was made from.
-fn refuse_overwrite(input: cli.FileOrDash, out: cli.File?) fails Failure {
-  (some(from), some(to)) = (input.path(), out?.path()) else return
-  is_same = io.is_same_file(from, to) catch e {
+fn open_input(input: cli.FileOrDash, out: cli.File?) -> io.Reader fails Failure {
+  reader = reader_unless_same(input.path(), out?.path()) catch e {
     fail Failure { blame: :bad_command, message: "{e}" }
   }
 
-  if is_same {
-    fail Failure { blame: :bad_command, message: "--out would replace the input" }
+  reader else fail Failure { blame: :bad_command, message: "--out would replace the input" }
+}
+
+// Returns none if the output is the input's file, whether that's named or redirected, as by `< in`.
+fn reader_unless_same(input: Path?, out: Path?) -> io.Reader? fails io.Error {
+  to = out else return io.reader_or_stdin(input)
+  if input is some(from) {
+    return if io.is_same_file(from, to) { none } else { io.reader(from) }
   }
+
+  redirected = io.open_stdin() else return io.stdin()
+  if io.stat(to) is some(target) and target.is_same_file(redirected.stat()) { return none }
+  redirected.into_reader()
 }
 
 fn emit(out: cli.File?, fill: fn(fn([u8]) fails io.Error) fails io.Error) fails Failure {
