@@ -28,11 +28,13 @@ pub fn parse(cell: [u8]) -> (Stamp, Style)? {
   // A leap second would come back as the second after it.
   if text[minute_size..].starts_with(":60") { return none }
 
+  // The library would drop any digits that are finer than a nanosecond.
+  fraction = text[minute_size..zone_start].cut('.').1 else ""
+  if fraction.bytes[min(fraction.size, 6)..].any(digit => digit != '0') { return none }
+
   standard = "{text[..date_size]}T{text[date_size + 1..zone_start]}{no_seconds}{zone}"
   (timestamp, offset) = time.Timestamp.parse_zoned(standard) catch _ { return none }
   (seconds, nanoseconds) = timestamp.to_parts()
-  if nanoseconds % 1000 != 0 { return none }
-
   stamp = try Stamp.of(seconds * 1_000_000 + nanoseconds / 1000)
   (stamp, :calendar(separator == ' ', if has_zone { offset } else { none }))
 }
