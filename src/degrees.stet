@@ -39,10 +39,9 @@ pub type Unreadable = not_a_number | out_of_range
 // threshold is always an even number of ticks, so that rounding can't reach or cross one.
 pub fn parse(text: [u8]) -> Parsed fails Unreadable {
   is_negative = text.starts_with("-")
-  unsigned = if text.size > 0 and text[0] is '-' | '+' { text[1..] } else { text }
   var ticks = 0, has_digit = false, is_fraction = false, is_rounded = false
   var places: Places = 0
-  for byte in unsigned {
+  for byte in unsigned(text) {
     if byte == '.' and not is_fraction {
       is_fraction = true
       continue
@@ -67,6 +66,10 @@ pub fn parse(text: [u8]) -> Parsed fails Unreadable {
   if is_rounded and ticks % 2 == 0 { ticks += 1 }
   reading = Reading.of(if is_negative { -ticks } else { ticks }) else fail :out_of_range
   Parsed { reading, places, is_rounded }
+}
+
+pub fn unsigned(text: [u8]) -> [u8] {
+  if text.size > 0 and text[0] is '-' | '+' { text[1..] } else { text }
 }
 
 // Appends a reading that has no digits beyond `places`.

@@ -140,15 +140,29 @@ fn is_missing(cell: [u8], codes: [Text]) -> Bool {
   cell.is_empty()
     or cell.equals_no_case_ascii("NA")
     or cell.equals_no_case_ascii("NaN")
-    or codes.any(code => significant(cell) == significant(code))
+    or codes.any(code => cell == code.bytes or is_same_number(cell, code))
 }
 
-// Drops the zeros that end a fraction, so that the code -9.9 also matches -9.900.
-fn significant(cell: [u8]) -> [u8] {
-  point = cell.find('.') else return cell
-  var end = cell.size
-  while end > point + 1 and cell[end - 1] == '0' { end -= 1 }
-  cell[..if end == point + 1 { point } else { end }]
+// A logger may pad its code as it does its readings, so the code 85 also matches +085.00.
+fn is_same_number(cell: [u8], code: [u8]) -> Bool {
+  significant(cell) == significant(code) and is_decimal(cell) and is_decimal(code)
+}
+
+// Returns whether it's negative, and its digits without the padding zeros.
+fn significant(number: [u8]) -> (Bool, [u8]) {
+  var digits = degrees.unsigned(number)
+  while digits.starts_with("0") { digits = digits[1..] }
+  if digits.has('.') {
+    while digits.ends_with("0") { digits = digits[..digits.size - 1] }
+  }
+
+  (number.starts_with("-"), digits.strip_suffix(".") else digits)
+}
+
+fn is_decimal(text: [u8]) -> Bool {
+  (whole, fraction) = degrees.unsigned(text).cut('.')
+  digits = concat([whole, fraction else []])
+  digits.size > 0 and digits.all(byte => byte.is_digit())
 }
 
 pub fn heading_line(time_name: Str, column_names: [Text]) -> Text {

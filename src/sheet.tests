@@ -32,6 +32,26 @@ test "a failed sensor's cell is empty, NA, NaN or a named code" {
     == "t,1,2,3,4,5,6,7\n0,,,,,,-40,0\n"
 }
 
+fn is_taken_for(code: Text, cell: Str) -> Bool {
+  read("t,1\n0,{cell}\n", [code]).readings[0] is none
+}
+
+test "a code that's a number is known however it's padded" {
+  expect is_taken_for(
+    each("85", "+85.0", "085."),
+    each("85", "85.000", "+85.00", "085.0", "\"85\""),
+  )
+  expect is_taken_for(each("-999.9", "-0999.90"), each("-999.9", "-00999.900"))
+  expect is_taken_for(each("0", ".0"), each("0", "0.00", "+00", ".0"))
+}
+
+test "no other reading is taken for a code" {
+  expect not is_taken_for("85", each("8.5", "85.01", "85.00000001", "0.85", "8"))
+  expect is_taken_for("85", "-85") fails Error { problem: :impossible_reading(_), .. }
+  expect not is_taken_for("10", each("-10", "1", "100", "1.0"))
+  expect not is_taken_for(each(".", "-", "+", "", "-."), each("0", ".0", "-.0", "-0.00"))
+}
+
 test "a mistake is refused with its line" {
   expect read("") fails Error { line: 1, problem: :no_heading }
   expect read("0,28.1,27.2\n") fails Error { line: 1, problem: :no_heading }
