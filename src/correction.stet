@@ -49,7 +49,7 @@ pub fn Quantizer.step(self) -> Int { 2 * @slack + 1 }
 
 pub fn Quantizer.count(self, reading: Reading) -> Count { Int(reading) / @unit }
 
-pub fn Quantizer.reading(self, count: Count) -> Reading {
+fn Quantizer.reading(self, count: Count) -> Reading {
   require @lowest <= count <= @highest
 
   Reading(count * @unit)
@@ -72,21 +72,34 @@ pub fn Quantizer.center(self, prediction: Count, steps: Steps) -> Int {
   prediction + steps * @step()
 }
 
-// Returns the side that the whole bin is on, or none if the reading's side has to be stored.
-pub fn Quantizer.side_of_bin(self, center: Int) -> Side? {
-  side = @side(center.saturating_sub(@slack))
-  if side == @side(center.saturating_add(@slack)) { side } else { none }
+// All that's stored of a reading. It has a side only if its bin needs one.
+pub data Correction { steps: Steps, side: Side? }
+
+// Whether the bin isn't all on one side of the threshold.
+pub fn Quantizer.needs_side(self, center: Int) -> Bool {
+  @side(center.saturating_sub(@slack)) != @side(center.saturating_add(@slack))
 }
 
-// Returns the count on that side that's nearest to the bin's center.
-pub fn Quantizer.restore(self, center: Int, side: Side) -> Count {
-  claim @lowest <= result <= @highest
+// Returns what `pack` stores for a reading.
+pub inline fn Quantizer.correction(self, prediction: Count, reading: Reading) -> Correction {
+  // The decoder can tell whether a side was stored, and which sides it may be.
+  claim (result.side is not none) == @needs_side(@center(prediction, result.steps))
+  claim if result.side == :at { @can_equal_threshold() }
 
-  match side {
+  count = @count(reading)
+  steps = @steps(prediction, count)
+  side: Side? = if @needs_side(@center(prediction, steps)) { @side(count) } else { none }
+  Correction { steps, side }
+}
+
+// Returns what `unpack` makes of it: the reading on that side that's nearest to the bin's center.
+pub inline fn Quantizer.corrected(self, prediction: Count, correction: Correction) -> Reading {
+  center = @center(prediction, correction.steps)
+  @reading(match correction.side else @side(center) {
     :below => center.clamp(@lowest, @last_below)
     :at => @last_below + 1
     :above => center.clamp(@first_above, @highest)
-  }
+  })
 }
 
 // The promise in the user's terms, with everything in ticks.
@@ -96,14 +109,6 @@ pub spec fn is_faithful(restored: Int, original: Int, limits: Limits) -> Bool {
     and (restored < limits.threshold) == (original < limits.threshold)
 }
 
-// Returns what a decoder makes of a reading's correction.
-fn round_trip(quantizer: Quantizer, prediction: Count, reading: Reading) -> Reading {
-  count = quantizer.count(reading)
-  center = quantizer.center(prediction, quantizer.steps(prediction, count))
-  side = quantizer.side_of_bin(center) else quantizer.side(count)
-  quantizer.reading(quantizer.restore(center, side))
-}
-
 pub proof fn any_prediction_is_corrected(
   limits: Limits,
   places: Places,
@@ -111,5 +116,9 @@ pub proof fn any_prediction_is_corrected(
   reading: Reading,
 ) {
   require Int(reading) % degrees.unit(places) == 0
-  claim is_faithful(round_trip(Quantizer.new(limits, places), prediction, reading), reading, limits)
+  claim {
+    quantizer = Quantizer.new(limits, places)
+    stored = quantizer.correction(prediction, reading)
+    is_faithful(quantizer.corrected(prediction, stored), reading, limits)
+  }
 }

@@ -1,7 +1,8 @@
 // Returns what comes back for a reading in hundredths, with a tolerance of 0.05.
 fn restored(reading: Int, prediction: Count, threshold: Threshold = 295_000_000) -> Int {
   quantizer = Quantizer.new(Limits { tolerance: 500_000, threshold }, 2)
-  Int(round_trip(quantizer, prediction, Reading(reading * 100_000))) / 100_000
+  stored = quantizer.correction(prediction, Reading(reading * 100_000))
+  Int(quantizer.corrected(prediction, stored)) / 100_000
 }
 
 test "a good prediction stands, and a poor one moves by whole steps" {

@@ -4,7 +4,7 @@
 // sensor. So a reading's departure from the profile is predicted from the sensor's own earlier
 // departures, and from how the sensors before it have just surprised. Temperatures here are in
 // steps of the quantizer.
-import ./correction { Count, Quantizer, Side, Steps }
+import ./correction { Correction, Count, Quantizer, Side, Steps }
 import ./degrees { Reading }
 import ./filter { Filter }
 import ./fitting { Observation }
@@ -80,18 +80,21 @@ pub fn Corrections.observe(
 
 // `expected` has a temperature for each sensor.
 pub fn Corrections.write(edit self, edit encoder: Encoder, expected: [F64], row: [Reading?]) {
+  // It stores the corrections that `any_prediction_is_corrected` is about, and no others.
+  claim before Corrections.write_correction(_, _, guess, stored) {
+    any cell in row {
+      cell is some(reading) and stored == (old @quantizer).correction(guess.count, reading)
+    }
+  }
+
   var nearby = Nearby {}
   for sensor, cell in row {
-    count = @quantizer.count(cell else continue)
+    reading = cell else continue
     guess = @guess(sensor, expected[sensor], nearby)
-    steps = @quantizer.steps(guess.count, count)
-    encoder.put_number(edit @steps_odds[guess.odds_class], steps)
-
-    center = @quantizer.center(guess.count, steps)
-    side = @quantizer.side(count)
-    if @quantizer.side_of_bin(center) is none { @write_side(edit encoder, center, side) }
-    @learn(sensor, guess, steps)
-    nearby = Nearby { last: steps, second_last: nearby.last }
+    correction = @quantizer.correction(guess.count, reading)
+    @write_correction(edit encoder, guess, correction)
+    @learn(sensor, guess, correction.steps)
+    nearby = Nearby { last: correction.steps, second_last: nearby.last }
   }
 }
 
@@ -103,6 +106,12 @@ pub fn Corrections.read(
   is_working: [Bool],
   edit readings: List<Reading?>,
 ) {
+  claim if succeeds {
+    readings.size == old readings.size + is_working.size and every sensor, works in is_working {
+      (readings[old readings.size + sensor] is not none) == works
+    }
+  }
+
   var nearby = Nearby {}
   for sensor, works in is_working {
     if not works {
@@ -111,13 +120,10 @@ pub fn Corrections.read(
     }
 
     guess = @guess(sensor, expected[sensor], nearby)
-    steps = Steps.of(decoder.number(edit @steps_odds[guess.odds_class])) else fail Impossible {}
-
-    center = @quantizer.center(guess.count, steps)
-    side = @quantizer.side_of_bin(center) else @read_side(edit decoder, center)
-    readings.push(@quantizer.reading(@quantizer.restore(center, side)))
-    @learn(sensor, guess, steps)
-    nearby = Nearby { last: steps, second_last: nearby.last }
+    correction = @read_correction(edit decoder, guess)
+    readings.push(@quantizer.corrected(guess.count, correction))
+    @learn(sensor, guess, correction.steps)
+    nearby = Nearby { last: correction.steps, second_last: nearby.last }
   }
 }
 
@@ -172,6 +178,28 @@ fn Nearby.class(self, unrest: Int) -> Int {
   size = (2 * @last.abs() + @second_last.abs()) * 256
   usual = max(unrest, 128)
   Int(size > usual) + Int(size > 3 * usual) + Int(size > 7 * usual)
+}
+
+inline fn Corrections.write_correction(
+  edit self,
+  edit encoder: Encoder,
+  guess: Guess,
+  correction: Correction,
+) {
+  encoder.put_number(edit @steps_odds[guess.odds_class], correction.steps)
+  side = correction.side else return
+  @write_side(edit encoder, @quantizer.center(guess.count, correction.steps), side)
+}
+
+inline fn Corrections.read_correction(
+  edit self,
+  edit decoder: Decoder,
+  guess: Guess,
+) -> Correction {
+  steps = Steps.of(decoder.number(edit @steps_odds[guess.odds_class])) else fail Impossible {}
+  center = @quantizer.center(guess.count, steps)
+  if not @quantizer.needs_side(center) { return Correction { steps, side: none } }
+  Correction { steps, side: @read_side(edit decoder, center) }
 }
 
 fn Corrections.write_side(edit self, edit encoder: Encoder, center: Int, side: Side) {
