@@ -1,6 +1,8 @@
 // Temperatures as exact whole numbers, and their decimal text.
 must not panic
 
+import ./numerals { compare, digits, is_decimal, scale }
+
 pub const max_places = 7
 
 // A tick is a ten-millionth of a degree Celsius.
@@ -35,13 +37,50 @@ pub data Parsed { reading: Reading, places: Places, is_rounded: Bool }
 
 pub type Unreadable = not_a_number | out_of_range
 
+// The reading is exactly the text's number, or if it may be rounded, is an odd tick beside that.
+pub spec fn stands_for(reading: Int, text: [u8], may_be_rounded: Bool) -> Bool {
+  compare(text, reading) == 0
+    or (may_be_rounded
+      and reading % 2 != 0
+      and compare(text, reading - 1) > 0
+      and compare(text, reading + 1) < 0)
+}
+
 // Reads a decimal such as -1.25. One that's finer than a tick becomes the odd tick beside it. A
 // threshold is always an even number of ticks, so that rounding can't reach or cross one.
 pub fn parse(text: [u8]) -> Parsed fails Unreadable {
+  claim if succeeds { is_decimal(text) }
+  claim if is_decimal(text) and compare(text, coldest) >= 0 and compare(text, warmest) <= 0 {
+    succeeds
+  }
+
+  claim if succeeds { stands_for(result.reading, text, result.is_rounded) }
+  claim if succeeds { Int(result.reading) % unit(result.places) == 0 }
+
   is_negative = text.starts_with("-")
   var ticks = 0, has_digit = false, is_fraction = false, is_rounded = false
   var places: Places = 0
-  for byte in unsigned(text) {
+
+  // The digits that are finer than a tick come to `excess / finer` of one.
+  spec sign_size = text.size - unsigned(text).size
+  spec var finer = 1
+  spec var excess = 0
+  for at, byte in unsigned(text) {
+    spec done = text[..sign_size + at]
+
+    invariant is_fraction == done.has('.') and has_digit == any each in done { each.is_digit() }
+    invariant every i, each in done {
+      each.is_digit() or (each == '.' and not text[..i].has('.')) or i < sign_size
+    }
+
+    invariant 0 <= ticks <= warmest
+      and (is_fraction or places == 0)
+      and (places == max_places or finer == 1)
+    invariant 0 <= excess < finer and is_rounded == (excess > 0)
+    invariant scale(done) * unit(places) == ticks_per_degree * finer
+    invariant digits(done) * unit(places) == ticks * finer + excess
+    invariant ticks % unit(places) == 0
+
     if byte == '.' and not is_fraction {
       is_fraction = true
       continue
@@ -55,11 +94,16 @@ pub fn parse(text: [u8]) -> Parsed fails Unreadable {
     } else if places < max_places {
       places += 1
       ticks += digit * unit(places)
-    } else if digit > 0 {
-      is_rounded = true
+    } else {
+      spec finer *= 10
+      spec excess = excess * 10 + digit
+      if digit > 0 { is_rounded = true }
     }
 
-    if ticks > warmest { fail :out_of_range }
+    if ticks > warmest {
+      proof if is_decimal(text) { numerals.only_grows(text, sign_size + at + 1, warmest) }
+      fail :out_of_range
+    }
   }
 
   if not has_digit { fail :not_a_number }
@@ -74,14 +118,33 @@ pub fn unsigned(text: [u8]) -> [u8] {
 
 // Appends a reading that has no digits beyond `places`.
 pub fn write(edit out: List<u8>, reading: Reading, places: Places) {
+  claim (old out).is_prefix_of(out) and is_decimal(out[old out.size..])
+  claim if Int(reading) % unit(places) == 0 { compare(out[old out.size..], reading) == 0 }
+
+  spec start = out.size
   ticks = Int(reading).abs()
   if reading < 0 { out.push('-') }
+  proof numerals.whole_number(out[start..], ticks / ticks_per_degree)
   out.extend_number(ticks / ticks_per_degree, 10)
+  prove digits(out[start..]) == ticks / ticks_per_degree
+    and scale(out[start..]) == 1
+    and not out[start..].has('.')
+  prove is_decimal(out[start..])
   if places == 0 { return }
 
   out.push('.')
   var fraction = ticks % ticks_per_degree
-  for _ in 0..places {
+  for place in 0..places {
+    spec text = out[start..]
+
+    invariant (old out).is_prefix_of(out)
+      and is_decimal(text)
+      and text.has('.')
+      and text.starts_with("-") == (reading < 0)
+    invariant scale(text) * unit(Places(place)) == ticks_per_degree
+    invariant 0 <= fraction < ticks_per_degree
+      and digits(text) * ticks_per_degree + fraction == ticks * scale(text)
+
     out.push('0' + u8(fraction * 10 / ticks_per_degree))
     fraction = fraction * 10 % ticks_per_degree
   }
