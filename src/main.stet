@@ -6,7 +6,7 @@ import ./archive { BlockSize, Contents }
 import ./chart
 import ./correction { Limits, Threshold, Tolerance }
 import ./degrees
-import ./record { Record }
+import ./numerals { compare }
 import ./sheet
 import ./stamps { Stamp }
 
@@ -86,20 +86,42 @@ fn run(command: Command) fails Failure {
 }
 
 fn pack(file: cli.FileOrDash, packing: Packing) fails Failure {
-  (record, is_rounded) = read_sheet(file, packing)
+  packed = pack_table(read_sheet(file, packing), packing)
+  emit(packing.out, add => add(packed))
+}
+
+// The promise to the user: how a restored reading compares with the text of its cell, and with the
+// limits on the command line.
+spec fn keeps_promise(restored: Int, cell: [u8], packing: Packing) -> Bool {
+  (tolerance, threshold) = (packing.tolerance.units * 10, packing.threshold.units * 10)
+  compare(cell, restored - tolerance) >= 0
+    and compare(cell, restored + tolerance) <= 0
+    and (restored > threshold) == (compare(cell, threshold) > 0)
+    and (restored < threshold) == (compare(cell, threshold) < 0)
+}
+
+fn pack_table(input: sheet.Table, packing: Packing) -> List<u8> fails Failure {
+  claim if succeeds {
+    restored = archive.unpack(result).record.readings
+    restored.size == input.cells.size and every at in 0..restored.size {
+      match (restored[at], input.cells[at]) {
+        (some(reading), some(cell)) => keeps_promise(reading, cell, packing)
+        (none, none) => true
+        else => false
+      }
+    }
+  }
 
   // Rounding moved some readings by less than a tick, which comes out of the tolerance.
-  tolerance = Tolerance.of(packing.tolerance.units * 10 - Int(is_rounded)) else fail Failure {
+  tolerance = Tolerance.of(packing.tolerance.units * 10 - Int(input.is_rounded)) else fail Failure {
     blame: :bad_input,
     message: "some readings have more than 7 decimal places, so the tolerance can't be 0",
   }
 
   limits = Limits { tolerance, threshold: Threshold(packing.threshold.units * 10) }
-  packed = archive.pack(record, limits, archive.usual_block_size) catch _ {
+  archive.pack(input.record, limits, archive.usual_block_size) catch _ {
     fail Failure { blame: :bug, message: "the archive failed its check, so nothing was saved" }
   }
-
-  emit(packing.out, add => add(packed))
 }
 
 fn draw_chart(file: cli.FileOrDash, charting: Charting) fails Failure {
@@ -139,13 +161,12 @@ fn read_time(option: Text?, style: stamps.Style) -> Stamp? fails Failure {
   }
 }
 
-fn read_sheet(file: cli.FileOrDash, packing: Packing) -> (Record, Bool) fails Failure {
+fn read_sheet(file: cli.FileOrDash, packing: Packing) -> sheet.Table fails Failure {
   input = open_input(file, packing.out)
   {
     var reader = sheet.Reader.new(packing.missing)
     input.each_line(line => reader.add_line(line))
-    is_rounded = reader.is_rounded
-    (reader.finish(), is_rounded)
+    reader.finish()
   } catch e {
     fail match e {
       sheet.Error(mistake) => Failure { blame: :bad_input, message: "{file.text()}: {mistake}" }

@@ -1,6 +1,6 @@
 // Reads and writes a record as CSV, with the time in the first column and a depth above each other.
 import csv
-import ./degrees { Places, Reading }
+import ./degrees { Places, Reading, stands_for }
 import ./record { Depth, Heading, Record, Sensor }
 import ./stamps { Stamp }
 
@@ -36,6 +36,27 @@ Error is Shown {
   }
 }
 
+// Each temperature's cell as it was written, row by row, or none where it marks a failed sensor.
+pub type Cells = ProofOnly<List<List<u8>?>>
+
+spec fn are_read_from(readings: [Reading?], cells: [List<u8>?], is_rounded: Bool) -> Bool {
+  readings.size == cells.size and every at in 0..cells.size {
+    match (readings[at], cells[at]) {
+      (some(reading), some(text)) => stands_for(reading, text, is_rounded)
+      (none, none) => true
+      else => false
+    }
+  }
+}
+
+// A table that has been read. `is_rounded` says that some reading had digits finer than a tick.
+pub type Table {
+  pub readonly record: Record,
+  pub readonly is_rounded: Bool,
+  pub readonly cells: Cells,
+}
+  claim are_read_from(@record.readings, @cells, @is_rounded)
+
 // Builds a record a line at a time. `missing_codes` are what this logger writes for a failed
 // sensor.
 pub type Reader {
@@ -47,8 +68,10 @@ pub type Reader {
   times: List<Stamp> = [],
   readings: List<Reading?> = [],
   places: Places = 0,
-  pub readonly is_rounded: Bool = false,  // Some reading had digits finer than a tick.
+  is_rounded: Bool = false,
+  cells: Cells = proof_only([]),
 }
+  claim are_read_from(@readings, @cells, @is_rounded)
 
 pub fn Reader.new(missing_codes: [Text]) -> Reader { Reader { missing_codes } }
 
@@ -60,7 +83,7 @@ pub fn Reader.add_line(edit self, line: [u8]) fails Error {
   }
 }
 
-pub fn Reader.finish(take self) -> Record fails Error {
+pub fn Reader.finish(take self) -> Table fails Error {
   if @sensors.is_empty() { fail Error { line: 1, problem: :no_heading } }
   heading = Heading {
     time_name: @time_name,
@@ -69,7 +92,8 @@ pub fn Reader.finish(take self) -> Record fails Error {
     places: @places,
   }
 
-  Record { heading, times: take @times, readings: take @readings }
+  record = Record { heading, times: take @times, readings: take @readings }
+  Table { record, is_rounded: @is_rounded, cells: @cells }
 }
 
 fn Reader.add_heading(edit self, line: [u8]) fails Problem {
@@ -93,14 +117,37 @@ fn parse_depth(name: Str) -> Depth? {
 }
 
 fn Reader.add_row(edit self, line: [u8]) fails Problem {
+  claim if succeeds {
+    line.parts(',').size == @sensors.size + 1 and @has_added(old self, line.parts(','))
+  }
+
   width = line.count(byte => byte == ',') + 1
   if width != @sensors.size + 1 { fail :wrong_width(width, @sensors.size + 1) }
 
   var is_first = true
   for cell in line.split(',') {
+    spec parts = line.parts(',')
+    spec done = parts.size - _rest.remaining().size
+
+    invariant 0 <= done and _rest.remaining() == parts[done..] and is_first == (done == 0)
+    invariant @has_added(old self, parts[..done])
+
     if is_first { @add_time(bare(cell)) } else { @add_reading(bare(cell)) }
     is_first = false
   }
+}
+
+// It has gained the time that the first part gives, and each other part in turn as a cell.
+spec fn Reader.has_added(self, before: Reader, parts: [[u8]]) -> Bool {
+  if parts.size == 0 { return identical(self, before) }
+  @missing_codes == before.missing_codes
+    and stamps.parse(bare(parts[0])) is some((stamp, _))
+    and @times == before.times + [stamp]
+    and @cells == before.cells + parts[1..].map(part => noted(bare(part), before.missing_codes))
+}
+
+spec fn noted(cell: [u8], codes: [Text]) -> List<u8>? {
+  if is_missing(cell, codes) { none } else { cell }
 }
 
 // Removes a cell's spaces and quotes. No time or number holds a comma or a quote of its own.
@@ -119,8 +166,11 @@ fn Reader.add_time(edit self, cell: [u8]) fails Problem {
 }
 
 fn Reader.add_reading(edit self, cell: [u8]) fails Problem {
+  claim if succeeds { @cells == old @cells + [noted(cell, @missing_codes)] }
+
   if is_missing(cell, @missing_codes) {
     @readings.push(none)
+    @cells = proof_only(@cells + [none])
     return
   }
 
@@ -132,6 +182,7 @@ fn Reader.add_reading(edit self, cell: [u8]) fails Problem {
   }
 
   @readings.push(parsed.reading)
+  @cells = proof_only(@cells + [some(cell)])
   @places = max(@places, parsed.places)
   if parsed.is_rounded { @is_rounded = true }
 }

@@ -1,7 +1,7 @@
 fn read(text: Str, missing_codes: [Text] = []) -> Record {
   var reader = Reader.new(missing_codes)
   for line in text.lines() { reader.add_line(line) }
-  reader.finish()
+  reader.finish().record
 }
 
 fn rewritten(text: Str, missing_codes: [Text] = []) -> Text {
