@@ -97,6 +97,13 @@ fn working_span(record: Record) -> Span {
 }
 
 pub fn unpack(packed: [u8]) -> Contents fails Refusal {
+  // Nothing is read from an archive unless its checksum covers all of it.
+  claim if succeeds {
+    packed.size >= 4 and packed.le32(packed.size - 4) == crc.crc32(0, packed[..packed.size - 4])
+  }
+
+  claim if succeeds { result.record.is_well_formed() }
+
   if not packed.starts_with(magic) { fail :not_an_archive }
   if packed.size < magic.size + 1 + checksum_size { fail :damaged }
 
@@ -107,6 +114,8 @@ pub fn unpack(packed: [u8]) -> Contents fails Refusal {
 }
 
 fn decode(body: [u8]) -> Contents {
+  claim if succeeds { result.record.is_well_formed() }
+
   var input = cursor.new(body)
   header = bytes.try_decode<Header>(input.length_prefixed()) else fail Refusal.damaged
 
@@ -114,6 +123,10 @@ fn decode(body: [u8]) -> Contents {
   var record = Record { heading: header.heading, times: [], readings: [] }
   var coder = header.coder(), movement = Movement {}
   for start in 0..header.moment_count by header.block_size {
+    invariant record.heading == header.heading
+      and record.is_well_formed()
+      and coder.suits(header.heading)
+
     count = min(header.block_size, header.moment_count - start)
     coder.read(input.length_prefixed(), count, edit record, edit movement)
   }

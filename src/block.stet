@@ -10,7 +10,7 @@ import ./learning
 import ./mixing { Corrections }
 import ./profile { Displacement, Profile, Span, Station, sample }
 import ./range_coder { Decoder, Encoder, Odds }
-import ./record { Record, Sensor }
+import ./record { Heading, Record, Sensor }
 import ./stamps { Stamp }
 import ./timeline { Impossible, Outages, Times }
 import ./waves { Waves }
@@ -32,6 +32,11 @@ pub fn Coder.new(quantizer: Quantizer, span: Span, sensors: [Sensor]) -> Coder {
     outages: Outages.new(sensors.size),
     corrections: Corrections.new(quantizer, sensors.size),
   }
+}
+
+pub spec fn Coder.suits(self, heading: Heading) -> Bool {
+  @outages.is_working.size == heading.sensors.size
+    and @corrections.quantizer.unit == degrees.unit(heading.places)
 }
 
 // `readings` has a row for each time.
@@ -115,6 +120,9 @@ pub fn Coder.read(
   edit record: Record,
   edit movement: Movement,
 ) {
+  proved require record.is_well_formed() and @suits(record.heading)
+  claim if succeeds { record.is_well_formed() and @suits(record.heading) }
+
   var decoder = Decoder.new(bytes)
   if decoder.bit(edit @has_profile_odds) {
     @adopt(Profile.read(edit decoder))
@@ -123,6 +131,8 @@ pub fn Coder.read(
 
   var expected = List.filled(@stations.size, 0.0)
   for _ in 0..moment_count {
+    invariant record.is_well_formed() and @suits(record.heading)
+
     record.times.push(@times.read(edit decoder))
     @outages.read(edit decoder)
     if @profile is some(profile) {

@@ -94,6 +94,8 @@ pub inline fn Quantizer.correction(self, prediction: Count, reading: Reading) ->
 
 // Returns what `unpack` makes of it: the reading on that side that's nearest to the bin's center.
 pub inline fn Quantizer.corrected(self, prediction: Count, correction: Correction) -> Reading {
+  claim Int(result) % @unit == 0
+
   center = @center(prediction, correction.steps)
   @reading(match correction.side else @side(center) {
     :below => center.clamp(@lowest, @last_below)

@@ -118,8 +118,9 @@ pub fn unsigned(text: [u8]) -> [u8] {
 
 // Appends a reading that has no digits beyond `places`.
 pub fn write(edit out: List<u8>, reading: Reading, places: Places) {
+  proved require Int(reading) % unit(places) == 0
   claim (old out).is_prefix_of(out) and is_decimal(out[old out.size..])
-  claim if Int(reading) % unit(places) == 0 { compare(out[old out.size..], reading) == 0 }
+  claim compare(out[old out.size..], reading) == 0
 
   spec start = out.size
   ticks = Int(reading).abs()

@@ -10,6 +10,7 @@ import ./filter { Filter }
 import ./fitting { Observation }
 import ./profile { Station }
 import ./range_coder { Decoder, Encoder, NumberOdds, Odds }
+import ./record { are_multiples }
 import ./timeline { Impossible }
 
 // What is remembered of one sensor.
@@ -35,7 +36,7 @@ const first_filter = Filter.new([0.8, 0.0, 0.2, 0.0, 0.0], 0.006)
 
 // Calm water and stirred water follow different rules, so each class of unrest learns its own.
 pub type Corrections {
-  quantizer: Quantizer,
+  pub readonly quantizer: Quantizer,
   tracks: List<Track>,
   filters: [Filter<clue_count>; unrest_classes] = [first_filter; unrest_classes],
   steps_odds: List<NumberOdds> = List.filled(unrest_classes * nearby_classes, NumberOdds.new()),
@@ -111,6 +112,8 @@ pub fn Corrections.read(
       (readings[old readings.size + sensor] is not none) == works
     }
   }
+
+  claim if are_multiples(old readings, @quantizer.unit) { are_multiples(readings, @quantizer.unit) }
 
   var nearby = Nearby {}
   for sensor, works in is_working {

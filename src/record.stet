@@ -18,6 +18,18 @@ pub data Heading {
 // `readings` has one row for each time. None stands for a failed sensor.
 pub data Record { heading: Heading, times: List<Stamp>, readings: List<Reading?> }
 
+// Each time has a whole row, and no reading has more decimal places than the heading says.
+pub spec fn Record.is_well_formed(self) -> Bool {
+  @readings.size == @times.size * @heading.sensors.size
+    and are_multiples(@readings, degrees.unit(@heading.places))
+}
+
+pub spec fn are_multiples(readings: [Reading?], unit: degrees.Unit) -> Bool {
+  every cell in readings {
+    if cell is some(reading) { Int(reading) % unit == 0 }
+  }
+}
+
 pub fn Record.rows(self, start: Int, end: Int) -> [Reading?] {
   @readings[start * @heading.sensors.size..end * @heading.sensors.size]
 }

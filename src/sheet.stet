@@ -225,6 +225,8 @@ pub fn heading_line(time_name: Str, column_names: [Text]) -> Text {
 
 // Passes the record to `add` a line at a time. A missing reading is an empty cell.
 pub fn write<E>(record: Record, add: fn([u8]) fails E) {
+  proved require record.is_well_formed()
+
   heading = record.heading
   add(heading_line(heading.time_name, heading.sensors.map(sensor => sensor.name)))
   var line = List<u8>()
