@@ -103,6 +103,7 @@ pub fn unpack(packed: [u8]) -> Contents fails Refusal {
   }
 
   claim if succeeds { result.record.is_well_formed() }
+  claim never panics
 
   if not packed.starts_with(magic) { fail :not_an_archive }
   if packed.size < magic.size + 1 + checksum_size { fail :damaged }

@@ -5,7 +5,7 @@
 // departures, and from how the sensors before it have just surprised. Temperatures here are in
 // steps of the quantizer.
 import ./correction { Correction, Count, Quantizer, Side, Steps }
-import ./degrees { Reading }
+import ./degrees { Reading, coldest, warmest }
 import ./filter { Filter }
 import ./fitting { Observation }
 import ./profile { Station }
@@ -13,12 +13,14 @@ import ./range_coder { Decoder, Encoder, NumberOdds, Odds }
 import ./record { are_multiples }
 import ./timeline { Impossible }
 
+type Unrest = Int where 0 <= it <= (warmest - coldest) * 256
+
 // What is remembered of one sensor.
 type Track {
   departure: F64 = 0.0,
   trend: F64 = 0.0,     // The latest change in the departure.
   usual: F64 = 0.0,     // A slow mean of the departures, such as an error of calibration.
-  unrest: Int = 0,      // A quick mean of its corrections' sizes, in 256ths of a step.
+  unrest: Unrest = 0,   // A quick mean of its corrections' sizes, in 256ths of a step.
   is_new: Bool = true,  // It has had no reading since the profile changed.
 }
 
@@ -177,7 +179,7 @@ fn Track.unrest_class(self) -> Int {
 }
 
 // Compares the neighbors' corrections with what's usual for this sensor.
-fn Nearby.class(self, unrest: Int) -> Int {
+fn Nearby.class(self, unrest: Unrest) -> Int {
   size = (2 * @last.abs() + @second_last.abs()) * 256
   usual = max(unrest, 128)
   Int(size > usual) + Int(size > 3 * usual) + Int(size > 7 * usual)

@@ -112,6 +112,7 @@ pub data Overrun {}
 const implied_zeros = 3
 
 pub type Decoder { bytes: [u8], at: Size, window: u32, interval: Interval = Interval {} }
+  claim @interval.low <= @window <= @interval.high
 
 pub fn Decoder.new(bytes: [u8]) -> Decoder {
   var window = u32(0)
@@ -127,6 +128,8 @@ inline fn Decoder.bit_by_chance(edit self, chance: Chance) -> Bool fails Overrun
   bit = @window <= split
   @interval.narrow(split, bit)
   while @interval.is_top_byte_final() {
+    invariant @interval.low <= @window <= @interval.high
+
     if @at >= @bytes.size + implied_zeros { fail Overrun {} }
     @window = (@window <<% 8) | u32(@bytes.get(@at) else 0)
     @at += 1
