@@ -49,10 +49,14 @@ pub data Trial { bytes: List<u8>, next: Coder }
 // shorter.
 pub fn Coder.best_trial(self, moments: Moments) -> Trial {
   claim {
-    kept = @trial(moments, none).bytes
-    renewed = @trial(moments, @learn(moments)).bytes
-    result.bytes == if renewed.size < kept.size { renewed } else { kept }
+    kept = @trial(moments, none)
+    renewed = @trial(moments, @learn(moments))
+    identical(result, if renewed.bytes.size < kept.bytes.size { renewed } else { kept })
   }
+
+  // The profile never changes unless that saves bytes.
+  claim identical(result.next.profile, @profile)
+    or result.bytes.size < @trial(moments, none).bytes.size
 
   (kept, renewed) =
     parallel.both_complete(() => @trial(moments, none), () => @trial(moments, @learn(moments)))
@@ -84,6 +88,9 @@ fn Coder.trial(self, moments: Moments, new_profile: Profile?) -> Trial {
 }
 
 fn Coder.write(edit self, moments: Moments, new_profile: Profile?) -> List<u8> {
+  claim (Profile.write called) == (new_profile is not none)
+  claim identical(@profile, if new_profile is none { old @profile } else { new_profile })
+
   var encoder = Encoder.new()
   encoder.put_bit(edit @has_profile_odds, new_profile is not none)
   if new_profile is some(profile) {

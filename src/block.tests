@@ -1,0 +1,37 @@
+import ./archive
+import ./moorings { usual_limits }
+
+// Returns how many bytes a new profile would save in each block, when each block is coded the
+// shorter way.
+fn savings(record: Record, span: Span, block_size: Size) -> List<Int> {
+  quantizer = Quantizer.new(usual_limits, record.heading.places)
+  var coder = Coder.new(quantizer, span, record.heading.sensors), found = List<Int>()
+  for start in 0..record.times.size by block_size {
+    end = min(start + block_size, record.times.size)
+    moments = Moments { times: record.times[start..end], readings: record.rows(start, end) }
+    kept = coder.trial(moments, none)
+    renewed = coder.trial(moments, coder.learn(moments))
+    found.push(kept.bytes.size - renewed.bytes.size)
+    coder = if kept.bytes.size > renewed.bytes.size { renewed.next } else { kept.next }
+  }
+
+  found
+}
+
+test "an archive has a new profile in just the blocks where that saves a byte or more" {
+  // The water changes as the second block begins, and the longer that block is, the more a new
+  // profile saves. So some of these are close calls.
+  var close_calls = Set<Int>()
+  for sensor_count in 12..24 {
+    for moment_count in 61..90 {
+      record = moorings.changing(sensor_count, moment_count, 60)
+      contents = archive.unpack(archive.pack(record, usual_limits, 60))
+      saved = savings(record, contents.header.span, 60)
+      expect saved[0] > 0
+      expect contents.movement.renewals == if saved[1] > 0 { [0, 60][..] } else { [0][..] }
+      if saved[1].abs() <= 1 { close_calls.add(saved[1]) }
+    }
+  }
+
+  expect close_calls == Set.of([-1, 0, 1])
+}
