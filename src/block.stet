@@ -70,15 +70,30 @@ const learning_moments = 128
 fn Coder.learn(self, moments: Moments) -> Profile? {
   count = min(moments.times.size, learning_moments)
   learning.learn(List.filled_by(count, nth => {
-    row = moments.readings.chunk(nth * moments.times.size / count, @stations.size)
-    var observations = List<Observation>()
-    for sensor, cell in row {
-      temperature = @corrections.in_steps(cell else continue)
-      observations.push(Observation { station: @stations[sensor], temperature })
-    }
-
-    observations
+    @observations(moments.readings.chunk(nth * moments.times.size / count, @stations.size))
   }))
+}
+
+// Returns all that a profile is learned from at one moment.
+fn Coder.observations(self, row: [Reading?]) -> List<Observation> {
+  // Each is a working sensor's own reading at its own depth, so nothing stands in for a failed one.
+  claim result.size == row.count(cell => cell is not none)
+  claim every observation in result {
+    any sensor, cell in row {
+      cell is some(reading)
+        and sensor < @stations.size
+        and identical(observation.station, @stations[sensor])
+        and identical(observation.temperature, @corrections.in_steps(reading))
+    }
+  }
+
+  var observations = List<Observation>()
+  for sensor, cell in row {
+    temperature = @corrections.in_steps(cell else continue)
+    observations.push(Observation { station: @stations[sensor], temperature })
+  }
+
+  observations
 }
 
 fn Coder.trial(self, moments: Moments, new_profile: Profile?) -> Trial {

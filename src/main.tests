@@ -2,6 +2,7 @@
 import server/scenarios {
   CommandResult, check_all_or_nothing, read_file, read_file_bytes, run_command, write_file,
 }
+import ./moorings
 
 const sample = """
   time,2m,5m,9m
@@ -61,6 +62,31 @@ test "a logger's code for a fault has to be named" with scenarios {
     expect read_file_bytes("reef") is none
     expect packed("--tolerance 0 --missing -999").exit_code == 0
     expect run_command("unpack reef").stdout == "t,1,2\n0,,28.5\n"
+  })
+}
+
+test "whatever marks a failed sensor, none of it reaches the archive" with scenarios {
+  record = moorings.wavy(12, 80)
+  with_tool(() => {
+    archives = ["", "NaN", "85", "+085.000000000", "-999"].map(mark => {
+      var text = sheet.heading_line("t", record.heading.sensors.map(sensor => sensor.name))
+      for moment in 0..80 {
+        text.add("{moment}")
+        for sensor, cell in record.row(moment) {
+          has_failed = sensor == 0 or (sensor + moment / 8) % 5 == 0
+          text.add(if has_failed { ",{mark}" } else { ",{degrees.text(cell else 0)}" })
+        }
+
+        text.add("\n")
+      }
+
+      write_file("in", text)
+      expect packed("--tolerance 0.02 --missing 85 --missing -999") == CommandResult {}
+      read_file_bytes("reef")
+    })
+
+    expect archives.all(each => each == archives[0])
+    expect run_command("info reef").stdout.contains("profiles   1")
   })
 }
 

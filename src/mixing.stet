@@ -67,6 +67,16 @@ pub fn Corrections.observe(
   row: [Reading?],
   edit observations: List<Observation>,
 ) {
+  // A failed sensor has no say.
+  claim observations.size == row.count(cell => cell is not none)
+  claim every observation in observations {
+    any sensor, cell in row {
+      cell is not none
+        and sensor < stations.size
+        and identical(observation.station, stations[sensor])
+    }
+  }
+
   observations.clear()
   for sensor, cell in row {
     reading = cell else continue
