@@ -69,6 +69,13 @@ test "the check sees each kind of wrong copy" {
   expect not matches(wrong, original, usual_limits)
 }
 
+test "an archive that fails the check isn't returned" {
+  // The coder trusts the heading's places, so it loses this reading's last digit.
+  var record = moorings.sampled(1, 1, (_, _) => 26.001)
+  record.heading.places = 2
+  expect pack(record, Limits { ..usual_limits, tolerance: 0 }, 1) fails FailedCheck {}
+}
+
 fn small_archive() -> List<u8> { pack(moorings.wavy(6, 24), usual_limits, 8) }
 
 test "an archive that's cut short, longer or changed anywhere is refused" {
@@ -98,6 +105,14 @@ test "a later version is told from damage" {
   var packed = small_archive()
   packed[magic.size] += 1
   expect unpack(resealed(packed)) fails :unknown_version
+}
+
+test "bytes left over or missing are refused, even if the checksum is right" {
+  packed = small_archive()
+  expect unpack(resealed(packed + [0])) fails :damaged
+  for size in magic.size + 1 + checksum_size..packed.size {
+    expect unpack(resealed(packed[..size])) fails :damaged
+  }
 }
 
 test "a forged archive doesn't crash the reader" {

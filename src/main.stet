@@ -60,6 +60,13 @@ table Blame   | exit_code: u8 {
 
 data Failure { blame: Blame, message: Text }
 
+// No command writes a file without first checking that it isn't the input.
+claim before emit(out, _) {
+  out is none or any open_input(_, checked) returned _ { identical(checked, out) }
+}
+
+claim never uses files except [files.read, emit]
+
 fn main() -> u8 {
   command = cli.read<Command>("reefcoder") catch e { return cli.report(e) }
   run(command) catch failure {

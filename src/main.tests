@@ -34,6 +34,13 @@ test "a tolerance of 0 restores the table exactly" with scenarios {
   })
 }
 
+test "a block is 512 moments" with scenarios {
+  with_tool(() => {
+    expect packed("--tolerance 0").exit_code == 0
+    expect archive.unpack(read_file_bytes("reef") else []).header.block_size == 512
+  })
+}
+
 test "both commands read standard input" with scenarios {
   with_tool(() => {
     expect run_command("pack - -o reef --tolerance 0 --threshold 29.5", input: sample).exit_code
@@ -236,6 +243,7 @@ test "an output never replaces its input" with scenarios {
     expect run_command("pack in -o ./in --tolerance 1 --threshold 29")
       == refused(2, "--out would replace the input")
     expect run_command("unpack in -o in") == refused(2, "--out would replace the input")
+    expect run_command("chart in -o in") == refused(2, "--out would replace the input")
     expect read_file("in") == sample
   })
 }

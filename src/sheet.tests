@@ -18,6 +18,16 @@ test "a table is read and written back" {
   expect rewritten(text) == text
 }
 
+test "a heading's names come back as they were" (time_name: Text) {
+  name = time_name.replace("\n", "")
+  if stamps.parse(name.trim()) is not none { return }
+
+  heading = read(rewritten("\"{name.replace("\"", "\"\"")}\", 2.5 m,\"1\"\n")).heading
+  expect heading.time_name == name
+  expect heading.sensors
+    == [Sensor { name: " 2.5 m", depth: 2_500 }, Sensor { name: "1", depth: 1_000 }]
+}
+
 test "readings are written with the most places that any had" {
   expect rewritten("t,1,2\n\n\"0\", 28 ,\"27.25\"\n") == "t,1,2\n0,28.00,27.25\n"
 }
