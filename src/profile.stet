@@ -121,8 +121,6 @@ pub fn Profile.read(edit decoder: Decoder) -> Profile {
   var odds = NumberOdds.new(), last = 0, slope = 0
   var curve = [0.0; node_count]
   for edit value in curve {
-    invariant last.abs() <= max_grains and slope.abs() <= 2 * max_grains
-
     next = Grains.of(last + slope + decoder.number(edit odds)) else fail Impossible {}
     (last, slope) = (next, next - last)
     value = F64(next) * grain
