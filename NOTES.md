@@ -15,6 +15,7 @@ SPEC.md is a short brief, so these were decided without the owner.
 5. A new profile is stored when the trial shows that it saves bytes, and only then.
 6. Each reading comes back with its own time and depth.
 7. A damaged archive is refused, and never read as other temperatures.
+8. An archive that I saved keeps restoring the same table in every later version.
 
 ## Other rules
 - A block is 512 moments. A tie in its trial keeps the old profile, and the first profile has to win a trial too, so a very short record may have none.
@@ -23,8 +24,8 @@ SPEC.md is a short brief, so these were decided without the owner.
 - The tolerance and the threshold have no defaults, and at most 6 decimal places.
 - A `--missing` code that's a number matches however the cell pads it, so 85 also names +085.00. Any other code has to match exactly.
 - A missing reading comes back as an empty cell, whatever marked it.
-- Times are kept to the microsecond, and a finer time or a leap second is refused. They come back in the first row's style and zone, and one table can't mix seconds, times with a zone and times without.
+- Times are kept to the microsecond, and a finer time or a leap second is refused. They come back in the first row's style and zone (or in UTC, if that zone would put one outside the years 0 to 9999), and one table can't mix seconds, times with a zone and times without.
 - Rows and columns may be in any order, which is kept. Times and depths may repeat. Blank lines are dropped.
-- An output file is replaced all at once, and is never the input file.
+- An output file is replaced all at once, and is never the input file, even one that's redirected with `<`. A file that's piped in can't be recognized.
 - The chart's layers are drawn from the restored readings, and its lift from the stored displacements. The lift is measured from the profile in use, so it may jump at a new one.
 - The chart leaves a pause of more than three usual intervals blank.
