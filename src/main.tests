@@ -248,6 +248,13 @@ test "an output never replaces its input" with scenarios {
   })
 }
 
+test "an output never replaces an input that was piped in" with scenarios {
+  with_tool(() => {
+    expect run_command("pack - -o in --tolerance 1 --threshold 29", input: sample).exit_code == 2
+    expect read_file("in") == sample
+  })
+}
+
 test "whatever fails, the archive is the old one or the new one" with scenarios {
   with_tool(() => {
     expect packed("--tolerance 1").exit_code == 0
