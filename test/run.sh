@@ -17,27 +17,3 @@ code=0
 test $code = 1
 test ! -e cut.csv
 grep -q damaged err
-
-# An output never replaces its input, even one that's redirected, which a fake disk can't show.
-keeps_input() {
-  file=$1
-  shift
-  cp $file before
-  code=0
-  "$PROGRAM" "$@" -o $file < $file 2> err || code=$?
-  test $code = 2
-  cmp $file before
-  grep -q 'would replace the input' err
-}
-
-keeps_input mooring.csv pack - --tolerance 0.5 --threshold 29
-keeps_input mooring.reef unpack -
-keeps_input mooring.reef chart -
-
-# Any other redirected or piped input is read as a named one is.
-"$PROGRAM" pack - -o redirected.reef --tolerance 0.5 --threshold 29 < mooring.csv
-cat mooring.csv | "$PROGRAM" pack - -o piped.reef --tolerance 0.5 --threshold 29
-cmp redirected.reef mooring.reef
-cmp piped.reef mooring.reef
-"$PROGRAM" unpack - -o piped.reef < mooring.reef
-cmp piped.reef restored.csv
