@@ -18,6 +18,9 @@ const magic = "REEF"
 const version = 1
 const checksum_size = 4
 
+// How an archive begins. A table may begin with the magic, but not with the version after it.
+pub const signature = concat([magic, [u8(version)]])
+
 pub type BlockSize = Size where it >= 1
 pub const usual_block_size = 512
 
@@ -61,8 +64,7 @@ fn encode(record: Record, limits: Limits, block_size: BlockSize) -> List<u8> {
     block_size,
   }
 
-  var out = concat([magic])
-  out.push(version)
+  var out = copy signature
   cursor.put_length_prefixed(edit out, bytes.encode(header))
 
   var coder = header.coder()

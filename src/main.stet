@@ -62,7 +62,7 @@ data Failure { blame: Blame, message: Text }
 
 // No command writes a file without first checking that it isn't the input.
 claim before emit(out, _) {
-  out is none or any open_input(_, checked) returned _ { identical(checked, out) }
+  out is none or any open_input(_, checked, _) returned _ { identical(checked, out) }
 }
 
 claim never uses files except [files.read, emit]
@@ -169,7 +169,7 @@ fn read_time(option: Text?, style: stamps.Style) -> Stamp? fails Failure {
 }
 
 fn read_sheet(file: cli.FileOrDash, packing: Packing) -> sheet.Table fails Failure {
-  input = open_input(file, packing.out)
+  input = open_input(file, packing.out, :readings)
   {
     var reader = sheet.Reader.new(packing.missing)
     input.each_line(line => reader.add_line(line))
@@ -183,7 +183,7 @@ fn read_sheet(file: cli.FileOrDash, packing: Packing) -> sheet.Table fails Failu
 }
 
 fn open_archive(file: cli.FileOrDash, out: cli.File?) -> Contents fails Failure {
-  input = open_input(file, out)
+  input = open_input(file, out, :archive)
   packed = input.read_all() catch e { fail Failure { blame: :bad_command, message: "{e}" } }
 
   archive.unpack(packed) catch refusal {
@@ -191,25 +191,45 @@ fn open_archive(file: cli.FileOrDash, out: cli.File?) -> Contents fails Failure 
   }
 }
 
-// Packing loses detail, so an output mustn't replace what it was made from.
-fn open_input(input: cli.FileOrDash, out: cli.File?) -> io.Reader fails Failure {
-  reader = reader_unless_same(input.path(), out?.path()) catch e {
-    fail Failure { blame: :bad_command, message: "{e}" }
-  }
+type InputKind = readings | archive
 
-  reader else fail Failure { blame: :bad_command, message: "--out would replace the input" }
+// Packing loses detail, so an output mustn't replace what it was made from.
+fn open_input(input: cli.FileOrDash, out: cli.File?, kind: InputKind) -> io.Reader fails Failure {
+  {
+    (reader, source) = open_source(input.path())
+    if objection(source, out, kind) is some(message) {
+      fail Failure { blame: :bad_command, message }
+    }
+
+    reader
+  } catch io.Error(reason) {
+    fail Failure { blame: :bad_command, message: "{reason}" }
+  }
 }
 
-// Returns none if the output is the input's file, whether that's named or redirected, as by `< in`.
-fn reader_unless_same(input: Path?, out: Path?) -> io.Reader? fails io.Error {
-  to = out else return io.reader_or_stdin(input)
-  if input is some(from) {
-    return if io.is_same_file(from, to) { none } else { io.reader(from) }
+// Also returns what the input is, if it's named or redirected, as by `< in`.
+fn open_source(input: Path?) -> (io.Reader, io.Stat?) fails io.Error {
+  if input is some(path) { return (io.reader(path), io.stat(path)) }
+
+  redirected = io.open_stdin() else return (io.stdin(), none)
+  source = redirected.stat()
+  (redirected.into_reader(), source)
+}
+
+// Returns why the output can't be written, if it is the input or may be.
+fn objection(source: io.Stat?, out: cli.File?, kind: InputKind) -> Text? fails io.Error {
+  path = (try out).path()
+  target = try io.stat(path)
+  if source is some(known) {
+    if known.is_same_file(target) { return "--out would replace the input" }
+    if known.kind is :file { return none }
   }
 
-  redirected = io.open_stdin() else return io.stdin()
-  if io.stat(to) is some(target) and target.is_same_file(redirected.stat()) { return none }
-  redirected.into_reader()
+  // A pipe doesn't say which file it came from, so any file of the input's kind may be the one.
+  if target.kind is not :file or target.size == 0 { return none }
+  is_archive = io.open(path).read_exact(0, archive.signature.size) == archive.signature
+  if is_archive != (kind == :archive) { return none }
+  "--out would replace a file that the piped input may have come from. If it didn't, remove that file first"
 }
 
 fn emit(out: cli.File?, fill: fn(fn([u8]) fails io.Error) fails io.Error) fails Failure {
