@@ -178,6 +178,14 @@ test "a sensor that fails partway doesn't call for a new profile" {
   expect renewals(record) == [0]
 }
 
+test "waves get a profile even if every other row is blank" {
+  record = moorings.sampled(24, 512, (depth, minute) => {
+    if minute % 2 == 0 { none } else { layered(depth + swell(minute)) }
+  })
+
+  expect unpack(pack(record, usual_limits, usual_block_size)).movement.renewals == [0]
+}
+
 // A plain coder, with no profile. It corrects each sensor's last reading.
 fn plain_size(record: Record, limits: Limits) -> Int {
   quantizer = Quantizer.new(limits, record.heading.places)
