@@ -1,5 +1,6 @@
 import ./archive
 import ./moorings { usual_limits }
+import ./profile { at_rest }
 
 // Returns how many bytes a new profile would save in each block, when each block is coded the
 // shorter way.
@@ -34,4 +35,31 @@ test "an archive has a new profile in just the blocks where that saves a byte or
   }
 
   expect close_calls == Set.of([-1, 0, 1])
+}
+
+type Period = Int where 1 <= it <= 16
+
+// A logger that's read at every `period`th row.
+data Schedule { period: Period, phase: u8 }
+
+fn Schedule.has(self, row: Int) -> Bool { row % @period == Int(@phase) % @period }
+
+test "a profile is learned from all of the string, whichever rows its sensors are read in" (
+  schedules: [Schedule; 3],
+) {
+  // Each logger has a third of the string, and no third's water could be guessed from the others'.
+  water = [28.0, 22.0, 25.0]
+  record = moorings.sampled(12, archive.usual_block_size, (depth, row) => {
+    third = (depth.to_int_clamped(1, 12) - 1) / 4
+    if schedules[third].has(row) { water[third] } else { none }
+  })
+
+  quantizer = Quantizer.new(usual_limits, record.heading.places)
+  coder = Coder.new(quantizer, Span { top: 1_000, height: 11_000 }, record.heading.sensors)
+  learned = coder.learn(Moments { times: record.times, readings: record.readings })
+    else panic("some sensors work")
+  for third, sensor in [0, 5, 11] {
+    (steps, _) = sample(learned.curve, coder.stations[sensor], at_rest)
+    expect (steps * F64(quantizer.step()) / 1000.0 - water[third]).abs() < 0.5
+  }
 }
