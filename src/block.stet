@@ -68,10 +68,37 @@ pub fn Coder.best_trial(self, moments: Moments) -> Trial {
 const learning_moments = 128
 
 fn Coder.learn(self, moments: Moments) -> Profile? {
-  count = min(moments.times.size, learning_moments)
-  learning.learn(List.filled_by(count, nth => {
-    @observations(moments.readings.chunk(nth * moments.times.size / count, @stations.size))
+  learning.learn(moments.to_learn_from(@stations.size).map(moment => {
+    @observations(moments.readings.chunk(moment, @stations.size))
   }))
+}
+
+// Picks a moment from each stretch of the block: the one with most to say of the sensors that have
+// been heard least. Evenly spaced moments could all miss a logger that isn't read in every row.
+fn Moments.to_learn_from(self, sensor_count: Size) -> List<Int> {
+  count = min(@times.size, learning_moments)
+  var picked = List<Int>(), worth = List.filled(sensor_count, 1.0)
+  for nth in 0..count {
+    (start, end) = (nth * @times.size / count, (nth + 1) * @times.size / count)
+    stretch = List.filled_by(end - start, at => start + at)
+    moment = stretch.max_by(at => total_worth(@readings.chunk(at, sensor_count), worth))
+      else panic("a stretch has a moment")
+    picked.push(moment)
+    for sensor, cell in @readings.chunk(moment, sensor_count) {
+      if cell is not none { worth[sensor] /= 2.0 }
+    }
+  }
+
+  picked
+}
+
+fn total_worth(row: [Reading?], worth: [F64]) -> F64 {
+  var total = 0.0
+  for sensor, cell in row {
+    if cell is not none { total += worth[sensor] }
+  }
+
+  total
 }
 
 // Returns all that a profile is learned from at one moment.
