@@ -154,6 +154,26 @@ test "the stored displacements follow the real waves" {
   }
 }
 
+// The lifts from `start` on are the real waves'. They're measured from the profile, which may rest
+// a little higher or lower than the water does.
+fn expect_waves_from(start: Int, record: Record) {
+  contents = unpack(pack(record, usual_limits, record.times.size))
+  misses = List.filled_by(record.times.size - start, at => {
+    contents.movement.lifts[start + at] * contents.header.span.meters_per_node() - swell(start + at)
+  })
+
+  middle = misses.sorted()[misses.size / 2]
+  for miss in misses { expect (miss - middle).abs() < 1.0 }
+}
+
+test "one wild moment doesn't lose the waves that follow it" {
+  record = moorings.sampled(24, 300, (depth, minute) => {
+    if minute == 101 { 85.0 } else { layered(depth + swell(minute)) }
+  })
+
+  expect_waves_from(102, record)
+}
+
 test "a dead sensor changes nothing else, wherever it hangs" {
   working = moorings.wavy(24, 120)
   var with_dead = Record { ..working, readings: [] }
