@@ -174,6 +174,21 @@ test "one wild moment doesn't lose the waves that follow it" {
   expect_waves_from(102, record)
 }
 
+// For a while, the sensors from `first` to `last` all read `degrees`, or have failed.
+data Upset { start: u8, minutes: UpsetMinutes, first: u8, last: u8, degrees: WholeDegrees? }
+type UpsetMinutes = Int where 1 <= it <= 30
+type WholeDegrees = Int where -50 <= it <= 150
+
+test "whatever upsets the sensors, the lift follows the waves once it's over" (upset: Upset) {
+  (start, end) = (Int(upset.start), Int(upset.start) + upset.minutes)
+  record = moorings.sampled(24, 320, (depth, minute) => {
+    is_upset = start <= minute < end and F64(upset.first % 24) < depth <= F64(24 - upset.last % 24)
+    if is_upset { upset.degrees.map(it => F64(it)) } else { layered(depth + swell(minute)) }
+  })
+
+  expect_waves_from(end + 2, record)
+}
+
 test "a dead sensor changes nothing else, wherever it hangs" {
   working = moorings.wavy(24, 120)
   var with_dead = Record { ..working, readings: [] }
