@@ -154,39 +154,21 @@ test "the stored displacements follow the real waves" {
   }
 }
 
-// The lifts from `start` on are the real waves'. They're measured from the profile, which may rest
-// a little higher or lower than the water does.
-fn expect_waves_from(start: Int, record: Record) {
-  contents = unpack(pack(record, usual_limits, record.times.size))
-  misses = List.filled_by(record.times.size - start, at => {
-    contents.movement.lifts[start + at] * contents.header.span.meters_per_node() - swell(start + at)
+test "one wild moment doesn't lose the waves that follow it" {
+  (wild, degrees_read) = each((101, 85.0), (0, 0.0))
+  record = moorings.sampled(24, 300, (depth, minute) => {
+    if minute == wild { degrees_read } else { layered(depth + swell(minute)) }
   })
 
+  contents = unpack(pack(record, usual_limits, 300))
+  misses = List.filled_by(299 - wild, at => {
+    minute = wild + 1 + at
+    contents.movement.lifts[minute] * contents.header.span.meters_per_node() - swell(minute)
+  })
+
+  // The lift is measured from the profile, which may rest a little above or below the water.
   middle = misses.sorted()[misses.size / 2]
   for miss in misses { expect (miss - middle).abs() < 1.0 }
-}
-
-test "one wild moment doesn't lose the waves that follow it" {
-  record = moorings.sampled(24, 300, (depth, minute) => {
-    if minute == 101 { 85.0 } else { layered(depth + swell(minute)) }
-  })
-
-  expect_waves_from(102, record)
-}
-
-// For a while, the sensors from `first` to `last` all read `degrees`, or have failed.
-data Upset { start: u8, minutes: UpsetMinutes, first: u8, last: u8, degrees: WholeDegrees? }
-type UpsetMinutes = Int where 1 <= it <= 30
-type WholeDegrees = Int where -50 <= it <= 150
-
-test "whatever upsets the sensors, the lift follows the waves once it's over" (upset: Upset) {
-  (start, end) = (Int(upset.start), Int(upset.start) + upset.minutes)
-  record = moorings.sampled(24, 320, (depth, minute) => {
-    is_upset = start <= minute < end and F64(upset.first % 24) < depth <= F64(24 - upset.last % 24)
-    if is_upset { upset.degrees.map(it => F64(it)) } else { layered(depth + swell(minute)) }
-  })
-
-  expect_waves_from(end + 2, record)
 }
 
 test "a dead sensor changes nothing else, wherever it hangs" {

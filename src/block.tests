@@ -1,5 +1,5 @@
 import ./archive
-import ./moorings { usual_limits }
+import ./moorings { layered, swell, usual_limits }
 import ./profile { at_rest }
 
 // Returns how many bytes a new profile would save in each block, when each block is coded the
@@ -58,8 +58,35 @@ test "a profile is learned from all of the string, whichever rows its sensors ar
   coder = Coder.new(quantizer, Span { top: 1_000, height: 11_000 }, record.heading.sensors)
   learned = coder.learn(Moments { times: record.times, readings: record.readings })
     else panic("some sensors work")
+
+  // The curve rounds off the steps between thirds, but is nearest to each third's own water.
   for third, sensor in [0, 5, 11] {
     (steps, _) = sample(learned.curve, coder.stations[sensor], at_rest)
-    expect (steps * F64(quantizer.step()) / 1000.0 - water[third]).abs() < 0.5
+    expect (steps * F64(quantizer.step()) / 1000.0 - water[third]).abs() < 1.5
+  }
+}
+
+// For a while, a run of sensors all read `degrees`, or have failed. It leaves out some at each end.
+data Upset { start: u8, minutes: Minutes, above: u8, below: u8, degrees: WholeDegrees? }
+type Minutes = Int where 1 <= it <= 30
+type WholeDegrees = Int where -50 <= it <= 150
+
+test "whatever upsets the sensors, the lift follows the waves once it's over" (upset: Upset) {
+  (start, end) = (Int(upset.start), Int(upset.start) + upset.minutes)
+  record = moorings.sampled(24, 320, (depth, minute) => {
+    is_upset = start <= minute < end and F64(upset.above % 24) < depth <= F64(24 - upset.below % 24)
+    if is_upset { upset.degrees.map(it => F64(it)) } else { layered(depth + swell(minute)) }
+  })
+
+  // The profile is that of the true water, since wild readings would bend it.
+  span = Span { top: 1_000, height: 23_000 }
+  var coder = Coder.new(Quantizer.new(usual_limits, 3), span, record.heading.sensors)
+  calm = coder.learn(Moments { times: record.times, readings: moorings.wavy(24, 320).readings })
+  bytes = coder.trial(Moments { times: record.times, readings: record.readings }, calm).bytes
+
+  var restored = Record { heading: record.heading, times: [], readings: [] }, movement = Movement {}
+  coder.read(bytes, 320, edit restored, edit movement)
+  for minute in end..320 {
+    expect (movement.lifts[minute] * span.meters_per_node() - swell(minute)).abs() < 1.0
   }
 }

@@ -1,17 +1,50 @@
 // Finds the displacement that best explains one moment. Only the encoder does this.
-import ./profile { Curve, Displacement, Station, at_rest, sample, shape_count }
+import ./profile { Curve, Displacement, Station, at_rest, per_shape, sample, shape_count }
 
-// A working sensor's temperature, in steps. A failed sensor has no Observation.
-pub data Observation { station: Station, temperature: F64, weight: F64 = 1.0 }
+// A working sensor's temperature, in steps, and how much of that is put down to mixing and not to
+// waves. A failed sensor has no Observation.
+pub data Observation { station: Station, temperature: F64, departure: F64 = 0.0, weight: F64 = 1.0 }
+
+pub fn Observation.miss(self, curve: Curve, displacement: Displacement) -> F64 {
+  @temperature - sample(curve, @station, displacement).0
+}
 
 // What is believed before looking: being d from `center` costs as much as a miss of
 // d * sqrt(stiffness) steps. It decides the shapes that the readings can't, as in uniform water.
 pub data Prior { center: Displacement, stiffness: Displacement }
 
+// About how many nodes each shape moves the water.
+const usual_sizes: Displacement = [20.0, 6.0, 4.0, 2.0]
+
+// For a moment with no forecast, whose readings usually miss by `scatter` steps.
+pub fn Prior.near_rest(scatter: F64) -> Prior {
+  Prior { center: at_rest, stiffness: per_shape(shape => (scatter / usual_sizes[shape]).powi(2)) }
+}
+
 type Matrix = [[F64; shape_count]; shape_count]
 
 // The least-squares problem near `around`, as triangular equations for the next step.
 pub type Fit { around: Displacement, curvature: Matrix, pull: Displacement, cost: F64 }
+
+// Fits from a forecast. After a wild moment or an outage, that can be far off and stay so, since
+// the departures learn to make up for it. So a fit whose mean miss is over the tolerance, which is
+// half a step, is tried again from rest with no departures, and gives way if that halves the miss.
+pub fn follow(curve: Curve, observations: [Observation], forecast: Prior) -> Fit {
+  followed = fit(curve, observations, forecast, forecast.center)
+  miss = total_miss(curve, observations, followed.solution())
+  if miss <= 0.5 * F64(observations.size) { return followed }
+
+  plain = observations.map(it => Observation { station: it.station, temperature: it.temperature })
+  fresh = fit(curve, plain, Prior.near_rest(2.0), at_rest)
+  if 2.0 * total_miss(curve, observations, fresh.solution()) < miss { fresh } else { followed }
+}
+
+// How far the readings are from the displaced curve, with no allowance for their departures.
+fn total_miss(curve: Curve, observations: [Observation], displacement: Displacement) -> F64 {
+  var total = 0.0
+  for observation in observations { total += observation.miss(curve, displacement).abs() }
+  total
+}
 
 const max_rounds = 10
 
@@ -51,7 +84,7 @@ fn linearize(curve: Curve, observations: [Observation], prior: Prior, around: Di
 
   for observation in observations {
     (expected, slope) = sample(curve, observation.station, around)
-    miss = observation.temperature - expected
+    miss = observation.temperature - observation.departure - expected
     cost += observation.weight * miss * miss
     for row in 0..shape_count {
       leverage = observation.weight * slope * observation.station.shapes[row]

@@ -7,9 +7,6 @@ import ./profile {
 
 const rounds = 3
 
-// About how many nodes each shape moves the water.
-const usual_sizes: Displacement = [20.0, 6.0, 4.0, 2.0]
-
 // Returns none if no sensor worked.
 pub fn learn(take moments: List<List<Observation>>) -> Profile? {
   moments.retain(observations => not observations.is_empty())
@@ -19,11 +16,7 @@ pub fn learn(take moments: List<List<Observation>>) -> Profile? {
   var curve = fit_curve(moments, displacements), sharpness = at_rest
   var scatter = reweigh(edit moments, displacements, curve)
   for _ in 0..rounds {
-    prior = Prior {
-      center: at_rest,
-      stiffness: per_shape(shape => (scatter / usual_sizes[shape]).powi(2)),
-    }
-
+    prior = Prior.near_rest(scatter)
     sharpness = at_rest
     for at, observations in moments {
       fit = fitting.fit(curve, observations, prior, displacements[at])
@@ -59,7 +52,7 @@ fn reweigh(edit moments: [List<Observation>], displacements: [Displacement], cur
   var total = 0.0, total_weight = 0.0
   for at, observations in moments {
     for observation in observations {
-      total += observation.weight * miss(observation, displacements[at], curve).abs()
+      total += observation.weight * observation.miss(curve, displacements[at]).abs()
       total_weight += observation.weight
     }
   }
@@ -67,16 +60,12 @@ fn reweigh(edit moments: [List<Observation>], displacements: [Displacement], cur
   scatter = max(total / total_weight, least_scatter)
   for at, edit observations in moments {
     for edit observation in observations {
-      ratio = miss(observation, displacements[at], curve) / (3.0 * scatter)
+      ratio = observation.miss(curve, displacements[at]) / (3.0 * scatter)
       observation.weight = 1.0 / (1.0 + ratio * ratio)
     }
   }
 
   scatter
-}
-
-fn miss(observation: Observation, displacement: Displacement, curve: Curve) -> F64 {
-  observation.temperature - sample(curve, observation.station, displacement).0
 }
 
 // What a bend and a slope in the curve cost, beside a reading's miss. They carry the curve smoothly

@@ -59,7 +59,7 @@ pub fn Corrections.forget_departures(edit self) {
   for edit track in @tracks { track = Track { unrest: track.unrest } }
 }
 
-// Lists what the waves should explain: each reading, without the departure that's expected of it.
+// Lists what the waves should explain: each reading, and the departure that's expected of it.
 // A sensor in stirred water has less say.
 pub fn Corrections.observe(
   self,
@@ -85,7 +85,8 @@ pub fn Corrections.observe(
     unrest = F64(track.unrest) / 128.0
     observations.push(Observation {
       station: stations[sensor],
-      temperature: @in_steps(reading) - departure,
+      temperature: @in_steps(reading),
+      departure,
       weight: 1.0 / (1.0 + unrest * unrest),
     })
   }

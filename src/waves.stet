@@ -70,12 +70,11 @@ pub fn Waves.write(
 
   prior = Prior { center: forecast, stiffness }
   var counts = [0; shape_count]
-  _ = fitting.fit(profile.curve, observations, prior, forecast)
-    .rounded_solution((shape, amount) => {
-      wanted = (amount - forecast[shape]) / strides[shape]
-      counts[shape] = wanted.round().to_int_clamped(-max_strides, max_strides)
-      forecast[shape] + F64(counts[shape]) * strides[shape]
-    })
+  _ = fitting.follow(profile.curve, observations, prior).rounded_solution((shape, amount) => {
+    wanted = (amount - forecast[shape]) / strides[shape]
+    counts[shape] = wanted.round().to_int_clamped(-max_strides, max_strides)
+    forecast[shape] + F64(counts[shape]) * strides[shape]
+  })
 
   for shape, edit motion in @motions {
     encoder.put_number(edit motion.odds, counts[shape])
