@@ -161,6 +161,18 @@ test "a failed sensor is gray at its own depth and times, and a pause is blank" 
   expect picture.column(43.0).is_empty()
 }
 
+test "no lift is drawn while every sensor has failed" {
+  record = moorings.sampled(24, 100, (depth, moment) => {
+    if 60 <= moment < 80 { none } else { layered(depth + swell(moment)) }
+  })
+
+  expect picture_of(record).line_at(70.0) is none
+}
+
+test "no lift is drawn for a record that has no profile" {
+  expect picture_of(moorings.wavy(24, 3)).line_at(1.0) is none
+}
+
 test "a triangle marks the time of each new profile that's in the range" {
   record = moorings.changing(24, 400, 200)
   (from, renewals) = each((0, [0, 200][..]), (150, [200][..]))
