@@ -173,6 +173,29 @@ test "no lift is drawn for a record that has no profile" {
   expect picture_of(moorings.wavy(24, 3)).line_at(1.0) is none
 }
 
+type Minute = Int where 0 <= it <= 160
+
+test "a lift is drawn at just the moments that have a profile and a working sensor" (
+  waves_begin: Minute,
+  outage: (Minute, Minute),
+  survivor: u8?,
+) {
+  set_time_limit(120s)
+  record = moorings.sampled(12, 160, (depth, moment) => {
+    has_failed = outage.0 <= moment < outage.1 and survivor.map(it => F64(it % 12 + 1)) != depth
+    lift = if moment < waves_begin { 0.0 } else { swell(moment) }
+    if has_failed { none } else { layered(depth + lift, 6.0) }
+  })
+
+  picture = picture_of(record)
+  first_profile = archive.unpack(archive.pack(record, usual_limits, 100)).movement.renewals.first()
+  for moment in 0..160 {
+    is_measured =
+      moment >= (first_profile else 160) and record.row(moment).any(cell => cell is not none)
+    expect picture.has_line_near(F64(moment)) == is_measured
+  }
+}
+
 test "a triangle marks the time of each new profile that's in the range" {
   record = moorings.changing(24, 400, 200)
   (from, renewals) = each((0, [0, 200][..]), (150, [200][..]))

@@ -93,3 +93,9 @@ pub fn Picture.line_at(self, minute: F64) -> (F64, F64)? {
   bar = try bars.first_where(each => not @legend.any(swatch => swatch.color == each.color))
   (bar.top, bar.bottom)
 }
+
+// Whether any of the lift's line is within two pixels of a time.
+pub fn Picture.has_line_near(self, minute: F64) -> Bool {
+  x = pixel(place(@times, minute * 60.0))
+  @bars.any(bar => (bar.x - x).abs() <= 2 and not @legend.any(swatch => swatch.color == bar.color))
+}
