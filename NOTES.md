@@ -27,5 +27,5 @@ SPEC.md is a short brief, so these were decided without the owner.
 - Times are kept to the microsecond, and a finer time or a leap second is refused. They come back in the first row's style and zone (or in UTC, if that zone would put one outside the years 0 to 9999), and one table can't mix seconds, times with a zone and times without.
 - Rows and columns may be in any order, which is kept. Times and depths may repeat. Blank lines are dropped.
 - An output file is replaced all at once, and is never the input file, even one that's redirected with `<`. A pipe doesn't say which file it came from, so with a piped input `pack` replaces only an archive or an empty file, and `unpack` and `chart` never replace an archive. The shell's own `>` and `>>` aren't checked.
-- The chart's layers are drawn from the restored readings, and its lift from the stored displacements. The lift is measured from the profile in use, so it may jump at a new one.
+- The chart's layers are drawn from the restored readings, and its lift from the stored displacements. The lift is measured from the profile in use, so it may jump at a new one. It's blank before the first profile, and while no sensor works.
 - The chart leaves a pause of more than three usual intervals blank.

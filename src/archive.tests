@@ -147,11 +147,15 @@ test "waves cost a few bits a moment, and not a few a reading" {
   expect pack(moorings.wavy(24, 1000), usual_limits, 1000).size * 8 < 24 * 1000 / 2
 }
 
+// How many meters the coded lift is above the real one.
+fn lift_miss(contents: Contents, minute: Int) -> F64 {
+  lift = contents.movement.lifts[minute] else panic("it has a profile and working sensors")
+  lift * contents.header.span.meters_per_node() - swell(minute)
+}
+
 test "the stored displacements follow the real waves" {
   contents = unpack(pack(moorings.wavy(24, 300), usual_limits, 300))
-  for minute, lift in contents.movement.lifts {
-    expect (lift * contents.header.span.meters_per_node() - swell(minute)).abs() < 0.25
-  }
+  for minute in 0..300 { expect lift_miss(contents, minute).abs() < 0.25 }
 }
 
 test "one wild moment doesn't lose the waves that follow it" {
@@ -161,10 +165,7 @@ test "one wild moment doesn't lose the waves that follow it" {
   })
 
   contents = unpack(pack(record, usual_limits, 300))
-  misses = List.filled_by(299 - wild, at => {
-    minute = wild + 1 + at
-    contents.movement.lifts[minute] * contents.header.span.meters_per_node() - swell(minute)
-  })
+  misses = List.filled_by(299 - wild, at => lift_miss(contents, wild + 1 + at))
 
   // The lift is measured from the profile, which may rest a little above or below the water.
   middle = misses.sorted()[misses.size / 2]

@@ -158,8 +158,9 @@ fn Coder.write(edit self, moments: Moments, new_profile: Profile?) -> List<u8> {
 }
 
 // How the coder saw the water move. `lifts` has a number for each moment, which is how far the
-// whole string's water had risen, in nodes. `renewals` are the moments at which new profiles begin.
-pub data Movement { lifts: List<F64> = [], renewals: List<Int> = [] }
+// whole string's water had risen, in nodes, or none if it had no profile or no working sensor.
+// `renewals` are the moments at which new profiles begin.
+pub data Movement { lifts: List<F64?> = [], renewals: List<Int> = [] }
 
 // Appends the block's moments to `record` and `movement`.
 pub fn Coder.read(
@@ -189,7 +190,8 @@ pub fn Coder.read(
       displace(profile, @stations, @waves.displacement(), edit expected)
     }
 
-    movement.lifts.push(@waves.displacement()[0])
+    is_measured = @profile is not none and @outages.is_working.has(true)
+    movement.lifts.push(if is_measured { @waves.displacement()[0] } else { none })
     @corrections.read(edit decoder, expected, @outages.is_working, edit record.readings)
   }
 

@@ -87,6 +87,7 @@ test "whatever upsets the sensors, the lift follows the waves once it's over" (u
   var restored = Record { heading: record.heading, times: [], readings: [] }, movement = Movement {}
   coder.read(bytes, 320, edit restored, edit movement)
   for minute in end..320 {
-    expect (movement.lifts[minute] * span.meters_per_node() - swell(minute)).abs() < 1.0
+    expect movement.lifts[minute] is some(lift)
+      and (lift * span.meters_per_node() - swell(minute)).abs() < 1.0
   }
 }

@@ -128,15 +128,13 @@ fn draw_legend(edit svg: Text, panel: Panel, bands: Bands, shown: (Int, Int)) {
 fn draw_lift(edit svg: Text, slices: Slices) -> Panel {
   var reach = 0.1
   for slot in slices.columns {
-    if slot is some(column) {
-      reach = max(reach, max(-column.least_lift, column.most_lift))
-    }
+    if slot?.lifts is some(lifts) { reach = max(reach, max(-lifts.least, lifts.most)) }
   }
 
   panel = Panel { top: 530, height: 130, first: 1.1 * reach, last: -1.1 * reach }
   var outline = "", previous: (F64, F64)? = none
   for x, slot in slices.columns {
-    ends = slot.map(column => (panel.y(column.most_lift), panel.y(column.least_lift)))
+    ends = (slot?.lifts).map(lifts => (panel.y(lifts.most), panel.y(lifts.least)))
     if ends is some((top, bottom)) {
       // Each bar reaches the one before, so that a steep wave is an unbroken line.
       (last_top, last_bottom) = previous else (top, bottom)
@@ -153,7 +151,7 @@ fn draw_lift(edit svg: Text, slices: Slices) -> Panel {
     left,
     F64(panel.top - 16),
     "start",
-    "How far waves lifted the profile, averaged over the string. A triangle marks each new profile.",
+    "How far waves lifted the profile, averaged over the string. A triangle marks each new profile. It's blank with no profile or no working sensor.",
   )
   panel
 }

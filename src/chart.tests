@@ -141,8 +141,8 @@ test "where a column holds many moments, the line reaches their crests and troug
 }
 
 test "a failed sensor is gray at its own depth and times, and a pause is blank" {
-  var record = moorings.sampled(5, 60, (depth, moment) => {
-    if depth == 2.0 and 10 <= moment <= 20 { none } else { 28.0 - depth }
+  var record = moorings.sampled(24, 60, (depth, moment) => {
+    if depth == 2.0 and 10 <= moment <= 20 { none } else { layered(depth + swell(moment)) }
   })
 
   // Three intervals pass after the minute 29, and four after the minute 41.
@@ -170,7 +170,8 @@ test "no lift is drawn while every sensor has failed" {
 }
 
 test "no lift is drawn for a record that has no profile" {
-  expect picture_of(moorings.wavy(24, 3)).line_at(1.0) is none
+  picture = picture_of(moorings.sampled(3, 20, (depth, _) => 28.0 - depth))
+  expect picture.triangles.is_empty() and picture.line_at(10.0) is none
 }
 
 type Minute = Int where 0 <= it <= 160

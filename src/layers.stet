@@ -3,14 +3,17 @@ import ./archive { Contents }
 import ./degrees { ticks_per_degree }
 import ./stamps { Stamp }
 
+// In meters.
+pub data Lifts { least: F64, most: F64 }
+
 // `temperatures` has a mean in degrees for each sensor, or none if it was failed throughout.
-// The lifts are the least and the greatest in the slice, in meters.
-pub data Column { temperatures: List<F64?>, least_lift: F64, most_lift: F64 }
+// `lifts` is none if no moment in the slice measured one.
+pub data Column { temperatures: List<F64?>, lifts: Lifts? }
 
 // A column is none where nothing was recorded.
 pub data Slices { start: Stamp, end: Stamp, moment_count: Size, columns: List<Column?> }
 
-type Totals { sums: List<F64>, counts: List<Int>, lifts: (F64, F64), first: Stamp, last: Stamp }
+type Totals { sums: List<F64>, counts: List<Int>, lifts: Lifts? = none, first: Stamp, last: Stamp }
 
 // A pause of more than this many usual intervals is a gap in the record.
 const longest_pause = 3
@@ -25,15 +28,15 @@ pub fn slices(contents: Contents, from: Stamp?, to: Stamp?, width: Size) -> Slic
   end = try times.last()
 
   sensor_count = record.heading.sensors.size
+  meters_per_node = contents.header.span.meters_per_node()
   var totals = List<Totals?>.filled(width, none)
   for moment, stamp in record.times {
     if not (start <= stamp <= end) { continue }
-    lift = contents.movement.lifts[moment] * contents.header.span.meters_per_node()
+    lift = contents.movement.lifts[moment].map(nodes => nodes * meters_per_node)
     x = (share(stamp, start, end) * F64(width - 1)).round().to_int_clamped(0, width - 1)
     var total = totals[x].take() else Totals {
       sums: List.filled(sensor_count, 0.0),
       counts: List.filled(sensor_count, 0),
-      lifts: (lift, lift),
       first: stamp,
       last: stamp,
     }
@@ -62,8 +65,12 @@ fn usual_interval(sorted_times: [Stamp]) -> Int {
   intervals[(intervals.size - 1) / 2]
 }
 
-fn Totals.add(edit self, stamp: Stamp, lift: F64, row: [degrees.Reading?]) {
-  @lifts = (min(@lifts.0, lift), max(@lifts.1, lift))
+fn Totals.add(edit self, stamp: Stamp, lift: F64?, row: [degrees.Reading?]) {
+  if lift is some(meters) {
+    so_far = @lifts else Lifts { least: meters, most: meters }
+    @lifts = Lifts { least: min(so_far.least, meters), most: max(so_far.most, meters) }
+  }
+
   @first = min(@first, stamp)
   @last = max(@last, stamp)
   for sensor, cell in row {
@@ -78,7 +85,7 @@ fn Totals.column(self) -> Column {
     @sums[sensor] / F64(@counts[sensor]) / F64(ticks_per_degree)
   })
 
-  Column { temperatures, least_lift: @lifts.0, most_lift: @lifts.1 }
+  Column { temperatures, lifts: @lifts }
 }
 
 // Fills the columns that fall between two moments, unless those are further apart than `reach`.
@@ -105,11 +112,12 @@ fn blend(left: Column, right: Column, way: F64) -> Column {
     mix(try left.temperatures[sensor], try right.temperatures[sensor], way)
   })
 
-  Column {
-    temperatures,
-    least_lift: mix(left.least_lift, right.least_lift, way),
-    most_lift: mix(left.most_lift, right.most_lift, way),
-  }
+  Column { temperatures, lifts: blend_lifts(left, right, way) }
+}
+
+fn blend_lifts(left: Column, right: Column, way: F64) -> Lifts? {
+  (from, to) = (try left.lifts, try right.lifts)
+  Lifts { least: mix(from.least, to.least, way), most: mix(from.most, to.most, way) }
 }
 
 fn mix(from: F64, to: F64, way: F64) -> F64 { from + (to - from) * way }
