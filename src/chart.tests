@@ -102,6 +102,13 @@ test "a single sensor's water is drawn too" {
     and hot < cool
 }
 
+test "a failed sensor doesn't hide a working one at the same depth" {
+  var record = moorings.sampled(2, 11, (depth, _) => if depth == 1.0 { 30.0 } else { none })
+  record.heading.sensors[1].depth = 1_000
+  picture = picture_of(record)
+  expect picture.swatch_at(5.0, 1.5) is some(at) and picture.legend[at].label != "failed"
+}
+
 test "the legend is orange or red above the threshold, and blue below it" {
   legend = picture_of(moorings.wavy(24, 61)).legend
   expect legend.any(swatch => swatch.label == "27")
