@@ -109,6 +109,35 @@ test "a failed sensor doesn't hide a working one at the same depth" {
   expect picture.swatch_at(5.0, 1.5) is some(at) and picture.legend[at].label != "failed"
 }
 
+table Water | degrees: F64? {
+  hot       | 30.0
+  cool      | 24.0
+  failed    | none
+}
+
+type Meters = Int where 1 <= it <= 3
+
+test "a depth is hot if any sensor there is, and gray only if all have failed" (
+  sensors: [(Meters, Water); 5],
+) {
+  set_time_limit(120s)
+  var record = moorings.sampled(5, 11, (nth, _) => sensors[nth.to_int_clamped(1, 5) - 1].1.degrees)
+  for at, (meters, _) in sensors { record.heading.sensors[at].depth = meters * 1_000 }
+  working = sensors.filter(((_, water)) => water != :failed).map(((meters, _)) => meters)
+  (top, bottom) = (working.min() else return, working.max() else return)
+
+  picture = picture_of(record)
+  for (meters, _) in sensors {
+    for beside in [F64(meters) - 0.05, F64(meters) + 0.05] {
+      if not (F64(top) < beside < max(F64(bottom), F64(top) + 0.5)) { continue }
+      band = picture.swatch_at(5.0, beside) else panic("there's water there")
+      edge = picture.legend[band].label.to_float()
+      expect (edge is none) == not working.has(meters)
+      expect ((edge else 0.0) >= 27.0) == sensors.has((meters, :hot))
+    }
+  }
+}
+
 test "the legend is orange or red above the threshold, and blue below it" {
   legend = picture_of(moorings.wavy(24, 61)).legend
   expect legend.any(swatch => swatch.label == "27")
