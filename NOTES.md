@@ -28,4 +28,5 @@ SPEC.md is a short brief, so these were decided without the owner.
 - Rows and columns may be in any order, which is kept. Times and depths may repeat. Blank lines are dropped.
 - An output file is replaced all at once, and is never the input file, even one that's redirected with `<`. A pipe doesn't say which file it came from, so with a piped input `pack` replaces only an archive or an empty file, and `unpack` and `chart` never replace an archive. The shell's own `>` and `>>` aren't checked.
 - The chart's layers are drawn from the restored readings, and its lift from the stored displacements. The lift is measured from the profile in use, so it may jump at a new one. It's blank before the first profile, and while no sensor works.
+- Where sensors share a depth, the chart shows the warmest that works. It reaches from the top to the bottom sensor that ever works, so a dead one beyond those isn't shown.
 - The chart leaves a pause of more than three usual intervals blank.

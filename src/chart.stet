@@ -51,13 +51,14 @@ const failed_color = "#8c8c8c"
 
 fn draw_layers(edit svg: Text, contents: Contents, slices: Slices) {
   span = contents.header.span
-  var hung = List<(F64, Int)>()
-  for column, sensor in contents.record.heading.sensors {
+  var sensors_at = Map<Int, List<Int>>()
+  for at, sensor in contents.record.heading.sensors {
     if 0 <= sensor.depth - span.top <= span.height {
-      hung.push((F64(sensor.depth) / 1000.0, column))
+      sensors_at.get_or_insert(sensor.depth, []).push(at)
     }
   }
 
+  var hung = sensors_at.map((depth, sensors) => (F64(depth) / 1000.0, sensors))
   hung.sort_by(((depth, _)) => depth)
   panel = Panel {
     top: 68,
@@ -67,7 +68,9 @@ fn draw_layers(edit svg: Text, contents: Contents, slices: Slices) {
   }
 
   // A string with one depth fills the panel.
-  if hung.last() is some((depth, column)) and depth < panel.last { hung.push((panel.last, column)) }
+  if hung.last() is some((depth, sensors)) and depth < panel.last {
+    hung.push((panel.last, sensors))
+  }
 
   temperatures =
     slices.columns.flat_map(column => (column?.temperatures else []).filter_map(cell => cell))
@@ -79,7 +82,8 @@ fn draw_layers(edit svg: Text, contents: Contents, slices: Slices) {
   var outlines = Map<Int?, Text>()
   for x, slot in slices.columns {
     column = slot else continue
-    for layer in layers.layers(hung.map(((depth, at)) => (depth, column.temperatures[at])), bands) {
+    water = hung.map(((depth, sensors)) => (depth, column.warmest(sensors)))
+    for layer in layers.layers(water, bands) {
       outlines.get_or_insert(layer.band, "").add(bar(x, panel.y(layer.top), panel.y(layer.bottom)))
     }
   }

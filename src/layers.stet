@@ -10,6 +10,11 @@ pub data Lifts { least: F64, most: F64 }
 // `lifts` is none if no moment in the slice measured one.
 pub data Column { temperatures: List<F64?>, lifts: Lifts? }
 
+// For sensors that share a depth, so that none hides another's heat. It's none if all have failed.
+pub fn Column.warmest(self, sensors: [Int]) -> F64? {
+  sensors.filter_map(sensor => @temperatures[sensor]).max()
+}
+
 // A column is none where nothing was recorded.
 pub data Slices { start: Stamp, end: Stamp, moment_count: Size, columns: List<Column?> }
 
