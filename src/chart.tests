@@ -17,6 +17,16 @@ test "a chart has its threshold, its scales and a mark for each profile" {
   expect svg.count("l-4 -8h8z") == 1
 }
 
+const warning = "can hide a brief peak"
+
+test "a short record's chart warns of a peak that it averages away" {
+  // The last time is a year late, so the others share a column, whose mean is cool.
+  var record = moorings.sampled(2, 20, (_, moment) => if moment == 5 { 31.0 } else { 25.0 })
+  record.times[19] = Stamp(525_600 * minute)
+  expect count_of(record, "#fdbe6e") == 0
+  expect count_of(record, warning) == 1
+}
+
 test "only water above the threshold is orange, and only a failed sensor is gray" {
   // The legend has each color once more.
   (orange, gray) = ("#fdbe6e", failed_color)
