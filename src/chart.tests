@@ -27,6 +27,24 @@ test "a short record's chart warns of a peak that it averages away" {
   expect count_of(record, warning) == 1
 }
 
+type Power = Int where 0 <= it <= 6
+
+test "however the moments are spaced, a chart shows a hot one or warns that it may not" (
+  gaps: [Power; 6],
+  hot: u8,
+) {
+  set_time_limit(120s)
+  var record = moorings.sampled(2, 6, (_, moment) => if moment == hot % 6 { 27.5 } else { 25.0 })
+  var seconds = 0
+  for moment, power in gaps {
+    seconds += 10.pow(power) - 1
+    record.times[moment] = Stamp(seconds * 1_000_000)
+  }
+
+  svg = chart_of(record) else panic("there are moments")
+  expect svg.contains("#fdbe6e") or svg.contains(warning)
+}
+
 test "only water above the threshold is orange, and only a failed sensor is gray" {
   // The legend has each color once more.
   (orange, gray) = ("#fdbe6e", failed_color)
