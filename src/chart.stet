@@ -27,7 +27,7 @@ pub fn draw(contents: Contents, from: Stamp?, to: Stamp?) -> Text? {
 
     """
 
-  averaged = if slices.moment_count > plot_width {
+  averaged = if slices.is_averaged {
     " Each column shows a mean, which can hide a brief peak."
   } else {
     ""

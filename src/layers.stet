@@ -15,8 +15,14 @@ pub fn Column.warmest(self, sensors: [Int]) -> F64? {
   sensors.filter_map(sensor => @temperatures[sensor]).max()
 }
 
-// A column is none where nothing was recorded.
-pub data Slices { start: Stamp, end: Stamp, moment_count: Size, columns: List<Column?> }
+// A column is none where nothing was recorded. `is_averaged` says that some moments share one.
+pub data Slices {
+  start: Stamp,
+  end: Stamp,
+  moment_count: Size,
+  is_averaged: Bool,
+  columns: List<Column?>,
+}
 
 type Totals { sums: List<F64>, counts: List<Int>, lifts: Lifts? = none, first: Stamp, last: Stamp }
 
@@ -56,7 +62,8 @@ pub fn slices(contents: Contents, from: Stamp?, to: Stamp?, width: Size) -> Slic
     bridged(totals, longest_pause * usual_interval(times))
   }
 
-  Slices { start, end, moment_count: times.size, columns }
+  is_averaged = totals.count(total => total is not none) < times.size
+  Slices { start, end, moment_count: times.size, is_averaged, columns }
 }
 
 // How far a time is from `start` to `end`.
