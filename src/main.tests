@@ -72,6 +72,13 @@ test "a logger's code for a fault has to be named" with scenarios {
   })
 }
 
+test "a list of codes isn't quietly taken for one that no cell can hold" with scenarios {
+  with_tool(() => {
+    write_file("in", "t,1,2\n0,85,127\n")
+    expect packed("--tolerance 0 --missing 85,127").exit_code == 2
+  })
+}
+
 test "whatever marks a failed sensor, none of it reaches the archive" with scenarios {
   record = moorings.wavy(12, 80)
   with_tool(() => {
