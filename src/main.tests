@@ -2,6 +2,7 @@
 import server/scenarios {
   CommandResult, check_all_or_nothing, read_file, read_file_bytes, run_command, write_file,
 }
+import shlex
 import ./moorings
 
 const sample = """
@@ -76,6 +77,20 @@ test "a list of codes isn't quietly taken for one that no cell can hold" with sc
   with_tool(() => {
     write_file("in", "t,1,2\n0,85,127\n")
     expect packed("--tolerance 0 --missing 85,127").exit_code == 2
+  })
+}
+
+type Pieces = List<u8> where it.size <= 4
+
+test "a code is refused, or else a cell that's written just like it is missing" (pieces: Pieces)
+    with scenarios {
+  choices = ["85", " ", "\"", ",", "ERR", "\r", "\n", "-"]
+  code = pieces.map(piece => choices[piece % 8]).join("")
+  with_tool(() => {
+    write_file("in", "t,1,2\n0,{code},28\n")
+    outcome = packed(shlex.join(["--tolerance", "0", "--missing={code}"]))
+    expect outcome.exit_code == if code.has(',') or code.has('\n') { 2 } else { 0 }
+    if outcome.exit_code == 0 { expect run_command("unpack reef").stdout == "t,1,2\n0,,28\n" }
   })
 }
 
