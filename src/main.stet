@@ -26,7 +26,7 @@ data Packing {
   out: cli.File,                // where to save the archive
   tolerance: ToleranceDegrees,  // how far a restored reading may be from the original
   threshold: ThresholdDegrees,  // the heat-stress temperature, which no reading may cross
-  missing: List<Text>,          // a cell that marks a failed sensor, such as -999
+  missing: List<sheet.Code>,    // a cell that marks a failed sensor, such as -999
 }
 
 data Output {

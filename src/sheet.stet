@@ -57,8 +57,11 @@ pub type Table {
 }
   claim are_read_from(@record.readings, @cells, @is_rounded)
 
-// Builds a record a line at a time. `missing_codes` are what this logger writes for a failed
-// sensor.
+// What a logger writes in a failed sensor's cell.
+pub type Code = Text
+  where not it.has(',') and not it.has('\n'), "has to be one cell's text. Repeat it for each code"
+
+// Builds a record a line at a time.
 pub type Reader {
   missing_codes: List<Text>,
   line: Int = 0,
@@ -73,7 +76,9 @@ pub type Reader {
 }
   claim are_read_from(@readings, @cells, @is_rounded)
 
-pub fn Reader.new(missing_codes: [Text]) -> Reader { Reader { missing_codes } }
+pub fn Reader.new(codes: [Code]) -> Reader {
+  Reader { missing_codes: codes.map(code => bare(code).utf8_lossy()) }
+}
 
 pub fn Reader.add_line(edit self, line: [u8]) fails Error {
   @line += 1

@@ -1,10 +1,10 @@
-fn read(text: Str, missing_codes: [Text] = []) -> Record {
+fn read(text: Str, missing_codes: [Code] = []) -> Record {
   var reader = Reader.new(missing_codes)
   for line in text.lines() { reader.add_line(line) }
   reader.finish().record
 }
 
-fn rewritten(text: Str, missing_codes: [Text] = []) -> Text {
+fn rewritten(text: Str, missing_codes: [Code] = []) -> Text {
   var out = List<u8>()
   write(read(text, missing_codes), piece => out.extend(piece))
   out.utf8_lossy()
@@ -42,7 +42,7 @@ test "a failed sensor's cell is empty, NA, NaN or a named code" {
     == "t,1,2,3,4,5,6,7\n0,,,,,,-40,0\n"
 }
 
-fn is_taken_for(code: Text, cell: Str) -> Bool {
+fn is_taken_for(code: Code, cell: Str) -> Bool {
   read("t,1\n0,{cell}\n", [code]).readings[0] is none
 }
 
