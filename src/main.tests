@@ -136,6 +136,20 @@ type Exact = Decimal(12)
 
 fn exact(text: Str) -> Exact { Exact.read(text) else panic("{text} is a decimal") }
 
+fn stated_tolerance() -> Exact {
+  lines = run_command("info reef").stdout.lines()
+  exact(lines.filter_map(line => line.strip_prefix("tolerance"))[0].trim())
+}
+
+test "a reading that's finer than a tick is within the tolerance that info states" with scenarios {
+  with_tool(() => {
+    write_file("in", "t,1\n0,0.00000099\n")
+    expect packed("--tolerance 0.000001").exit_code == 0
+    restored = exact(run_command("unpack reef").stdout.lines()[1].cut(',').1 else "")
+    expect (restored - exact("0.00000099")).abs() <= stated_tolerance()
+  })
+}
+
 // Packs and unpacks a table of two sensors, and compares the two texts a cell at a time.
 fn expect_rules_hold(rows: [[Text; 2]], tolerance: Str, threshold: Str) {
   var text = "t,7m,3m\n"
