@@ -157,6 +157,7 @@ fn expect_rules_hold(rows: [[Text; 2]], tolerance: Str, threshold: Str) {
   write_file("in", text)
   limits = "--tolerance {tolerance} --threshold {threshold}"
   expect run_command("pack in -o reef {limits} --missing -999") == CommandResult {}
+  expect stated_tolerance() == exact(tolerance)
 
   lines = run_command("unpack reef").stdout.lines()
   expect lines.size == rows.size + 1 and lines[0] == "t,7m,3m"
