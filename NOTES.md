@@ -20,7 +20,7 @@ SPEC.md is a short brief, so these were decided without the owner.
 ## Other rules
 - A block is 512 moments. A tie in its trial keeps the old profile, and the first profile has to win a trial too, so a very short record may have none.
 - A reading is from -50 to 150 degrees. Any other number is refused unless `--missing` names it, so that a logger's -999 is never taken for water.
-- Readings come back with as many decimal places as the longest had, up to 7. If any had more, the archive's tolerance is 0.0000001 less than was asked, and a tolerance of 0 is refused.
+- Readings come back with as many decimal places as the longest had, up to 7. If any had more, its rounding counts toward the tolerance, and a tolerance of 0 is refused.
 - The tolerance and the threshold have no defaults, and at most 6 decimal places.
 - A `--missing` code that's a number matches however the cell pads it, so 85 also names +085.00. Any other code has to match exactly, apart from the spaces and quotes around it. Each `--missing` names one code, so one with a comma is refused.
 - A missing reading comes back as an empty cell, whatever marked it.

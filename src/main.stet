@@ -143,12 +143,15 @@ fn describe(contents: Contents) -> Text {
   (header, record) = (contents.header, contents.record)
   missing = record.readings.count(cell => cell is none)
   hot = record.readings.count(cell => cell is some(reading) and reading > header.limits.threshold)
+
+  // This puts back the tick that `pack_table` may have set aside for rounding.
+  tolerance = header.limits.tolerance.round_up(10)
   """
     sensors    {header.heading.sensors.size}
     moments    {header.moment_count}
     readings   {record.readings.size - missing}
     missing    {missing}
-    tolerance  {degrees.text(header.limits.tolerance)}
+    tolerance  {degrees.text(tolerance)}
     threshold  {degrees.text(header.limits.threshold)}
     above it   {hot}
     profiles   {contents.movement.renewals.size}

@@ -125,7 +125,7 @@ test "readings finer than a tick need some tolerance, and keep their side" with 
     expect packed("--tolerance 0")
       == refused(1, "some readings have more than 7 decimal places, so the tolerance can't be 0")
     expect packed("--tolerance 0.000001").exit_code == 0
-    expect run_command("info reef").stdout.contains("tolerance  0.0000009\n")
+    expect run_command("info reef").stdout.contains("tolerance  0.000001\n")
     restored = run_command("unpack reef").stdout.trim().cut_last(',').1?.to_float() else 0.0
     expect 29.5 < restored <= 29.500001
   })
