@@ -68,14 +68,32 @@ pub fn Coder.best_trial(self, moments: Moments) -> Trial {
 const learning_moments = 128
 
 fn Coder.learn(self, moments: Moments) -> Profile? {
-  learning.learn(moments.to_learn_from(@stations.size).map(moment => {
-    @observations(moments.readings.chunk(moment, @stations.size))
-  }))
+  // It learns from the observations of this block's own rows, and from nothing else.
+  claim before Coder.observations(_, row) {
+    any moment in 0..moments.times.size {
+      moments.readings.slice(moment * @stations.size, (moment + 1) * @stations.size) == row
+    }
+  }
+
+  claim before learning.learn(given) {
+    every lesson in given {
+      any Coder.observations(_, _) returned seen { identical(seen, lesson) }
+    }
+  }
+
+  var lessons = List<List<Observation>>()
+  for moment in moments.to_learn_from(@stations.size) {
+    lessons.push(@observations(moments.readings.chunk(moment, @stations.size)))
+  }
+
+  learning.learn(lessons)
 }
 
 // Picks a moment from each stretch of the block: the one with most to say of the sensors that have
 // been heard least. Evenly spaced moments could all miss a logger that isn't read in every row.
 fn Moments.to_learn_from(self, sensor_count: Size) -> List<Int> {
+  claim every moment in result { 0 <= moment < @times.size }
+
   count = min(@times.size, learning_moments)
   var picked = List<Int>(), worth = List.filled(sensor_count, 1.0)
   for nth in 0..count {

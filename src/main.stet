@@ -119,6 +119,11 @@ fn pack_table(input: sheet.Table, packing: Packing) -> List<u8> fails Failure {
     }
   }
 
+  claim if succeeds {
+    restored = archive.unpack(result).record
+    restored.times == input.record.times and restored.heading == input.record.heading
+  }
+
   // Rounding moved some readings by less than a tick, which comes out of the tolerance.
   tolerance = Tolerance.of(packing.tolerance.units * 10 - Int(input.is_rounded)) else fail Failure {
     blame: :bad_input,
@@ -198,6 +203,10 @@ type InputKind = readings | archive
 
 // Packing loses detail, so an output mustn't replace what it was made from.
 fn open_input(input: cli.FileOrDash, out: cli.File?, kind: InputKind) -> io.Reader fails Failure {
+  claim if succeeds {
+    any objection(_, asked, _) returned answer { identical(asked, out) and answer is none }
+  }
+
   {
     (reader, source) = open_source(input.path())
     if objection(source, out, kind) is some(message) {

@@ -81,6 +81,15 @@ pub fn Reader.new(codes: [Code]) -> Reader {
 }
 
 pub fn Reader.add_line(edit self, line: [u8]) fails Error {
+  // Each line after the heading is a row, unless it's blank, and nothing else adds or drops one.
+  claim if succeeds {
+    if old @sensors.is_empty() or line.trim().is_empty() {
+      @times == old @times and @cells == old @cells
+    } else {
+      line.parts(',').size == @sensors.size + 1 and @has_added(old self, line.parts(','))
+    }
+  }
+
   @line += 1
   if line.trim().is_empty() { return }
   (if @sensors.is_empty() { @add_heading(line) } else { @add_row(line) }) catch problem {
@@ -89,6 +98,12 @@ pub fn Reader.add_line(edit self, line: [u8]) fails Error {
 }
 
 pub fn Reader.finish(take self) -> Table fails Error {
+  claim if succeeds {
+    result.record.times == old @times and result.cells == old @cells
+  }
+
+  claim if succeeds { result.record.heading.sensors == old @sensors }
+
   if @sensors.is_empty() { fail Error { line: 1, problem: :no_heading } }
   heading = Heading {
     time_name: @time_name,
