@@ -4,8 +4,13 @@
 SPEC.md is a short brief, so these were decided without the owner.
 
 - **Which side is a reading that equals the threshold on?** Neither. It comes back exactly, and no other reading comes back equal to the threshold. So a count of hot readings is unchanged whether it uses > or >=.
-- **What is a failed sensor?** One whose cell is empty, NA, NaN or a code that the user names. The coder doesn't guess that a sensor has failed, so a stuck or drifting one is kept like any other.
+- **What is a failed sensor?** One whose cell is empty, NA, NaN or a code that the user names. The coder doesn't guess that a sensor has failed, so a stuck or drifting one is kept like any other. So are readings taken on deck, which can bend their block's profile and shift its lift. The alternative is to guess which readings are wild.
 - **How far ahead does a trial look?** Over one block of moments. A profile that would only pay for itself in later blocks isn't stored.
+- **Should the chart show a column's mean or its peak?** Its mean, with a warning, so a brief spell above the threshold may not show until you narrow `--from` and `--to`. The alternative is to mark each column that has a hot reading.
+- **Should an archive's expansion be limited?** It isn't. A real 10 KB archive of blank rows takes 480 MB to open, and a forged one can take all the memory there is. A limit would refuse some real archives. The alternative is to decode a block at a time.
+- **Is a last line with no line ending whole?** It's taken to be, so a table that was cut off in its last cell gives 2 for 24.03. Refusing it would refuse many good files.
+- **Should rows that are nearly at the same time be one moment?** They aren't. If each row has only the top or the bottom of the string, the lift is a poor guess, which can be many meters off, and the archive can be twice as large. The readings keep their limits.
+- **May `unpack -o` replace the original table?** It does, like any other file that isn't its input. The alternative is to refuse an existing file without a `--force`.
 
 ## Rules that must always hold
 1. Every reading comes back within the tolerance that I chose.
