@@ -155,7 +155,7 @@ fn draw_lift(edit svg: Text, slices: Slices) -> Panel {
     left,
     F64(panel.top - 16),
     "start",
-    "How far waves lifted the profile, averaged over the string. A triangle marks each new profile. It's blank with no profile or no working sensor.",
+    "How far waves lifted the profile, averaged over the string. The line stops with no profile or no working sensor. A triangle marks each new profile.",
   )
   panel
 }

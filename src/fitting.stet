@@ -26,6 +26,9 @@ type Matrix = [[F64; shape_count]; shape_count]
 // The least-squares problem near `around`, as triangular equations for the next step.
 pub type Fit { around: Displacement, curvature: Matrix, pull: Displacement, cost: F64 }
 
+// In steps. With no allowance for departures, readings miss by about this much.
+const plain_scatter = 2.0
+
 // Fits from a forecast. After a wild moment or an outage, that can be far off and stay so, since
 // the departures learn to make up for it. So a fit whose mean miss is over the tolerance, which is
 // half a step, is tried again from rest with no departures, and gives way if that halves the miss.
@@ -35,7 +38,7 @@ pub fn follow(curve: Curve, observations: [Observation], forecast: Prior) -> Fit
   if miss <= 0.5 * F64(observations.size) { return followed }
 
   plain = observations.map(it => Observation { station: it.station, temperature: it.temperature })
-  fresh = fit(curve, plain, Prior.near_rest(2.0), at_rest)
+  fresh = fit(curve, plain, Prior.near_rest(plain_scatter), at_rest)
   if 2.0 * total_miss(curve, observations, fresh.solution()) < miss { fresh } else { followed }
 }
 
