@@ -1,16 +1,7 @@
 # Notes
 
 ## Open questions
-SPEC.md is a short brief, so these were decided without the owner.
-
-- **Which side is a reading that equals the threshold on?** Neither. It comes back exactly, and no other reading comes back equal to the threshold. So a count of hot readings is unchanged whether it uses > or >=.
-- **What is a failed sensor?** One whose cell is empty, NA, NaN or a code that the user names. The coder doesn't guess that a sensor has failed, so a stuck or drifting one is kept like any other. So are readings taken on deck, which can bend their block's profile and shift its lift. The alternative is to guess which readings are wild.
-- **How far ahead does a trial look?** Over one block of moments. A profile that would only pay for itself in later blocks isn't stored.
-- **Should the chart show a column's mean or its peak?** Its mean, with a warning, so a brief spell above the threshold may not show until you narrow `--from` and `--to`. The alternative is to mark each column that has a hot reading.
-- **Should an archive's expansion be limited?** It isn't. A real 10 KB archive of blank rows takes 480 MB to open, and a forged one can take all the memory there is. A limit would refuse some real archives. The alternative is to decode a block at a time.
-- **Is a last line with no line ending whole?** It's taken to be, so a table that was cut off in its last cell gives 2 for 24.03. Refusing it would refuse many good files.
-- **Should rows that are nearly at the same time be one moment?** They aren't. If each row has only the top or the bottom of the string, the lift is a poor guess, which can be many meters off, and the archive can be twice as large. The readings keep their limits.
-- **May `unpack -o` replace the original table?** It does, like any other file that isn't its input. The alternative is to refuse an existing file without a `--force`.
+- **Which column holds a moment, when a chart has only one time?** All of them, since the layers stretch that time across the page, so a hot reading marks the whole strip. The alternative is to mark only the first column.
 
 ## Rules that must always hold
 1. Every reading comes back within the tolerance that I chose.
@@ -21,17 +12,23 @@ SPEC.md is a short brief, so these were decided without the owner.
 6. Each reading comes back with its own time and depth.
 7. A damaged archive is refused, and never read as other temperatures.
 8. An archive that I saved keeps restoring the same table in every later version.
+9. Every reading above my threshold, in the times that I chart, has a mark in its column, and every mark has such a reading.
 
 ## Other rules
-- A block is 512 moments. A tie in its trial keeps the old profile, and the first profile has to win a trial too, so a very short record may have none.
+- A reading that equals the threshold is on neither side. It comes back exactly, and no other reading comes back equal to the threshold. So a count of hot readings is unchanged whether it uses > or >=.
+- A failed sensor is one whose cell is empty, NA, NaN or a code that the user names. The coder doesn't guess that a sensor has failed, so a stuck or drifting one is kept like any other, and so are readings taken on deck.
+- A trial looks over one block, which is 512 moments, so a profile that would only pay for itself in later blocks isn't stored. A tie keeps the old profile, and the first profile has to win a trial too, so a very short record may have none.
 - A reading is from -50 to 150 degrees. Any other number is refused unless `--missing` names it, so that a logger's -999 is never taken for water.
 - Readings come back with as many decimal places as the longest had, up to 7. If any had more, its rounding counts toward the tolerance, and a tolerance of 0 is refused.
 - The tolerance and the threshold have no defaults, and at most 6 decimal places.
 - A `--missing` code that's a number matches however the cell pads it, so 85 also names +085.00. Any other code has to match exactly, apart from the spaces and quotes around it. Each `--missing` names one code, so one with a comma is refused.
 - A missing reading comes back as an empty cell, whatever marked it.
 - Times are kept to the microsecond, and a finer time or a leap second is refused. They come back in the first row's style and zone (or in UTC, if that zone would put one outside the years 0 to 9999), and one table can't mix seconds, times with a zone and times without.
-- Rows and columns may be in any order, which is kept. Times and depths may repeat. Blank lines are dropped.
+- Rows and columns may be in any order, which is kept. Times and depths may repeat. Blank lines are dropped. Rows that are nearly at the same time aren't joined into one moment.
+- A last line that isn't blank and doesn't end in a line feed is packed as it stands, even if it's the heading or ends in a carriage return. Once the archive is saved, `pack` warns that it may have been cut off, and gives its number, which counts blank lines.
+- An archive's expansion isn't limited, since a limit would refuse some real archives.
 - An output file is replaced all at once, and is never the input file, even one that's redirected with `<`. A pipe doesn't say which file it came from, so with a piped input `pack` replaces only an archive or an empty file, and `unpack` and `chart` never replace an archive. The shell's own `>` and `>>` aren't checked.
 - The chart's layers are drawn from the restored readings, and its lift from the stored displacements. The lift is measured from the profile in use, so it may jump at a new one. It's blank before the first profile, and while no sensor works.
+- The layers show each column's mean, and the strip below them marks each column that holds a reading above the threshold. A column between two moments holds none, so it has no mark even if its blended water is orange.
 - Where sensors share a depth, the chart shows the warmest that works. It reaches from the top to the bottom sensor that ever works, so a dead one beyond those isn't shown.
 - The chart leaves a pause of more than three usual intervals blank.
