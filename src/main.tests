@@ -298,3 +298,17 @@ test "whatever fails, the archive is the old one or the new one" with scenarios 
     check_all_or_nothing("pack in -o reef --tolerance 0 --threshold 29.5", reads: ["unpack reef"])
   })
 }
+
+test "a lossy copy doesn't replace the only exact one" with scenarios {
+  with_tool(() => {
+    expect packed("--tolerance 0").exit_code == 0
+    outcome = match each(0..3) {
+      0 => run_command("pack - -o reef --tolerance 0.1 --threshold 29", input: sample)
+      1 => run_command("pack in -o reef --tolerance 0.1 --threshold 29")
+      else => run_command("unpack reef -o in")
+    }
+
+    expect outcome.exit_code == 2
+    expect run_command("unpack reef").stdout == sample and read_file("in") == sample
+  })
+}
