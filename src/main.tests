@@ -1,6 +1,8 @@
 // These tests run the real main on a simulated machine.
+import file_details
 import server/scenarios {
-  CommandResult, check_all_or_nothing, read_file, read_file_bytes, run_command, write_file,
+  CommandResult, check_all_or_nothing, main_host, read_file, read_file_bytes, run_command,
+  start_command, write_file,
 }
 import shlex
 import ./moorings
@@ -310,5 +312,68 @@ test "a lossy copy doesn't replace the only exact one" with scenarios {
 
     expect outcome.exit_code == 2
     expect run_command("unpack reef").stdout == sample and read_file("in") == sample
+  })
+}
+
+// Each command that can write a file, with the name of its input.
+table Job | verb: Str | input: Str | options: Str {
+  pack    | "pack"    | "in"       | "--tolerance 0.1 --threshold 29"
+  unpack  | "unpack"  | "reef"     | ""
+  chart   | "chart"   | "reef"     | ""
+}
+
+fn Job.command(self, is_piped: Bool) -> Text {
+  "{@verb} {if is_piped { "-" } else { @input }} {@options}"
+}
+
+fn Job.bytes(self) -> List<u8> { read_file_bytes(@input) else panic("the input is there") }
+
+fn Job.run(self, is_piped: Bool, options: Str) -> CommandResult {
+  run_command("{@command(is_piped)} {options}", input: @bytes())
+}
+
+type Existing = nothing | other(List<u8>) | archive
+
+test "an output is written just when there's nothing in its file" (
+  job: Job,
+  is_piped: Bool,
+  is_linked: Bool,
+  existing: Existing,
+) with scenarios {
+  set_time_limit(120s)
+  with_tool(() => {
+    expect packed("--tolerance 0").exit_code == 0
+    expect job.run(false, "-o expected") == CommandResult {}
+    held: List<u8>? = match existing {
+      :nothing => none
+      :other(bytes) => bytes
+      :archive => read_file_bytes("reef")
+    }
+
+    if held is some(bytes) { write_file("mine", bytes) }
+    main_host().run_function(() => file_details.make_symlink("mine", "link"))
+
+    outcome = job.run(is_piped, if is_linked { "-o link" } else { "-o mine" })
+    if (held else []).is_empty() {
+      expect outcome == CommandResult {} and read_file_bytes("mine") == read_file_bytes("expected")
+    } else {
+      expect outcome.exit_code == 2 and read_file_bytes("mine") == held
+    }
+  })
+}
+
+test "a file that's filled while a command waits for its input is kept" with scenarios {
+  job = each(Job.all)
+  with_tool(() => {
+    expect packed("--tolerance 0").exit_code == 0
+    if each(false, true) { write_file("mine", "") }
+    waiting = start_command("{job.command(true)} -o mine")
+    expect waiting.wait_for_exit(1s) is none
+
+    expect run_command("pack in -o mine --tolerance 0 --threshold 29") == CommandResult {}
+    waiting.type_bytes(job.bytes())
+    waiting.close_input()
+    expect waiting.wait_for_exit(10s) == 2
+    expect run_command("unpack mine").stdout == sample
   })
 }
