@@ -1,6 +1,7 @@
 # Notes
 
 ## Open questions
+- **Should two runs that save to one name at the same instant shut each other out?** They don't. Without `--force`, the file is looked at before the input is read and again before it's written, and a new name once more when the output is complete. What another program saves there after the last look is replaced. To rule that out, `unpack` would have to hold its whole output in memory, or the program be allowed to edit the output's folder.
 - **Which column holds a moment, when a chart has only one time?** All of them, since the layers stretch that time across the page, so a hot reading marks the whole strip. The alternative is to mark only the first column.
 
 ## Rules that must always hold
@@ -12,7 +13,8 @@
 6. Each reading comes back with its own time and depth.
 7. A damaged archive is refused, and never read as other temperatures.
 8. An archive that I saved keeps restoring the same table in every later version.
-9. Every reading above my threshold, in the times that I chart, has a mark in its column, and every mark has such a reading.
+9. Without `--force`, `-o` never changes a file that already has something in it.
+10. Every reading above my threshold, in the times that I chart, has a mark in its column, and every mark has such a reading.
 
 ## Other rules
 - A reading that equals the threshold is on neither side. It comes back exactly, and no other reading comes back equal to the threshold. So a count of hot readings is unchanged whether it uses > or >=.
@@ -27,7 +29,8 @@
 - Rows and columns may be in any order, which is kept. Times and depths may repeat. Blank lines are dropped. Rows that are nearly at the same time aren't joined into one moment.
 - A last line that isn't blank and doesn't end in a line feed is packed as it stands, even if it's the heading or ends in a carriage return. Once the archive is saved, `pack` warns that it may have been cut off, and gives its number, which counts blank lines.
 - An archive's expansion isn't limited, since a limit would refuse some real archives.
-- An output file is replaced all at once, and is never the input file, even one that's redirected with `<`. A pipe doesn't say which file it came from, so with a piped input `pack` replaces only an archive or an empty file, and `unpack` and `chart` never replace an archive. The shell's own `>` and `>>` aren't checked.
+- An output file is replaced all at once. Even with `--force` it's never the input file, named or redirected with `<`. A pipe doesn't say which file it came from, so with a piped input `pack` replaces only an archive or an empty file, and `unpack` and `chart` never replace an archive. These refusals come before the one that asks for `--force`.
+- The shell's own `>` and `>>` aren't checked, but `-o /dev/stdout` needs `--force` if it leads to a file that has something in it.
 - The chart's layers are drawn from the restored readings, and its lift from the stored displacements. The lift is measured from the profile in use, so it may jump at a new one. It's blank before the first profile, and while no sensor works.
 - The layers show each column's mean, and the strip below them marks each column that holds a reading above the threshold. A column between two moments holds none, so it has no mark even if its blended water is orange.
 - Where sensors share a depth, the chart shows the warmest that works. It reaches from the top to the bottom sensor that ever works, so a dead one beyond those isn't shown.

@@ -27,16 +27,21 @@ data Packing {
   tolerance: ToleranceDegrees,  // how far a restored reading may be from the original
   threshold: ThresholdDegrees,  // the heat-stress temperature, which no reading may cross
   missing: List<sheet.Code>,    // a cell that marks a failed sensor, such as -999
+  force: Bool,                  // replace an output file that has something in it
 }
 
 data Output {
   out: cli.File?,  // where to save it, in place of standard output
+  force: Bool,     // replace an output file that has something in it
 }
+
+const standard_output = Output { out: none, force: false }
 
 data Charting {
   out: cli.File?,  // where to save it, in place of standard output
   from: Text?,     // the first time to show
   to: Text?,       // the last time to show
+  force: Bool,     // replace an output file that has something in it
 }
 
 Command is cli.Cli
@@ -61,11 +66,31 @@ table Blame   | exit_code: u8 {
 data Failure { blame: Blame, message: Text }
 
 // No command writes a file without first checking that it isn't the input.
-claim before emit(out, _) {
-  out is none or any open_input(_, checked, _) returned _ { identical(checked, out) }
+claim before emit(output, _) {
+  output.out is none or any open_input(_, checked, _) returned _ { identical(checked, output) }
+}
+
+// Without --force, a file is written only if the latest look found nothing in it.
+claim before io.save_or_print(out, _) {
+  if out is some(path) {
+    (any cli.read<Command>(_, _, _, _, _) returned command { is_forced(command) })
+      or (last io.stat(asked) returned found
+        and identical(asked, path)
+        and not (found is some(file) and file.kind is :file and file.size > 0))
+  }
+}
+
+spec fn is_forced(command: Command) -> Bool {
+  match command {
+    :pack(_, packing) => packing.force
+    :unpack(_, output) => output.force
+    :chart(_, charting) => charting.force
+    :info(_) => false
+  }
 }
 
 claim never uses files except [files.read, emit]
+claim never uses files except [files.read, io.save_or_print]
 
 fn main() -> u8 {
   command = cli.read<Command>("reefcoder") catch e { return cli.report(e) }
@@ -81,20 +106,21 @@ fn run(command: Command) fails Failure {
   match command {
     :pack(readings, packing) => pack(readings, packing)
     :unpack(file, output) => {
-      contents = open_archive(file, output.out)
-      emit(output.out, add => sheet.write(contents.record, add))
+      contents = open_archive(file, output)
+      emit(output, add => sheet.write(contents.record, add))
     }
     :chart(file, charting) => draw_chart(file, charting)
     :info(file) => {
-      contents = open_archive(file, none)
-      emit(none, add => add(describe(contents)))
+      contents = open_archive(file, standard_output)
+      emit(standard_output, add => add(describe(contents)))
     }
   }
 }
 
 fn pack(file: cli.FileOrDash, packing: Packing) fails Failure {
-  packed = pack_table(read_sheet(file, packing), packing)
-  emit(packing.out, add => add(packed))
+  output = Output { out: packing.out, force: packing.force }
+  packed = pack_table(read_sheet(file, output, packing.missing), packing)
+  emit(output, add => add(packed))
 }
 
 // The promise to the user: how a restored reading compares with the text of its cell, and with the
@@ -137,11 +163,12 @@ fn pack_table(input: sheet.Table, packing: Packing) -> List<u8> fails Failure {
 }
 
 fn draw_chart(file: cli.FileOrDash, charting: Charting) fails Failure {
-  contents = open_archive(file, charting.out)
+  output = Output { out: charting.out, force: charting.force }
+  contents = open_archive(file, output)
   style = contents.record.heading.time_style
   svg = chart.draw(contents, read_time(charting.from, style), read_time(charting.to, style))
     else fail Failure { blame: :bad_input, message: "there are no moments to chart" }
-  emit(charting.out, add => add(svg))
+  emit(output, add => add(svg))
 }
 
 fn describe(contents: Contents) -> Text {
@@ -176,10 +203,11 @@ fn read_time(option: Text?, style: stamps.Style) -> Stamp? fails Failure {
   }
 }
 
-fn read_sheet(file: cli.FileOrDash, packing: Packing) -> sheet.Table fails Failure {
-  input = open_input(file, packing.out, :readings)
+fn read_sheet(file: cli.FileOrDash, output: Output, missing: [sheet.Code]) -> sheet.Table
+    fails Failure {
+  input = open_input(file, output, :readings)
   {
-    var reader = sheet.Reader.new(packing.missing)
+    var reader = sheet.Reader.new(missing)
     input.each_line(line => reader.add_line(line))
     reader.finish()
   } catch e {
@@ -190,8 +218,8 @@ fn read_sheet(file: cli.FileOrDash, packing: Packing) -> sheet.Table fails Failu
   }
 }
 
-fn open_archive(file: cli.FileOrDash, out: cli.File?) -> Contents fails Failure {
-  input = open_input(file, out, :archive)
+fn open_archive(file: cli.FileOrDash, output: Output) -> Contents fails Failure {
+  input = open_input(file, output, :archive)
   packed = input.read_all() catch e { fail Failure { blame: :bad_command, message: "{e}" } }
 
   archive.unpack(packed) catch refusal {
@@ -202,17 +230,18 @@ fn open_archive(file: cli.FileOrDash, out: cli.File?) -> Contents fails Failure 
 type InputKind = readings | archive
 
 // Packing loses detail, so an output mustn't replace what it was made from.
-fn open_input(input: cli.FileOrDash, out: cli.File?, kind: InputKind) -> io.Reader fails Failure {
+fn open_input(input: cli.FileOrDash, output: Output, kind: InputKind) -> io.Reader fails Failure {
   claim if succeeds {
-    any objection(_, asked, _) returned answer { identical(asked, out) and answer is none }
+    any objection(_, asked, _) returned answer { identical(asked, output.out) and answer is none }
   }
 
   {
     (reader, source) = open_source(input.path())
-    if objection(source, out, kind) is some(message) {
+    if objection(source, output.out, kind) is some(message) {
       fail Failure { blame: :bad_command, message }
     }
 
+    _ = check_unfilled(output)
     reader
   } catch io.Error(reason) {
     fail Failure { blame: :bad_command, message: "{reason}" }
@@ -244,8 +273,34 @@ fn objection(source: io.Stat?, out: cli.File?, kind: InputKind) -> Text? fails i
   "--out would replace a file that the piped input may have come from. If it didn't, remove that file first"
 }
 
-fn emit(out: cli.File?, fill: fn(fn([u8]) fails io.Error) fails io.Error) fails Failure {
-  io.save_or_print(out?.path(), fill) catch e {
+// Refuses to replace a file that has something in it, unless that's forced. Returns whether it
+// found the name free.
+fn check_unfilled(output: Output) -> Bool fails Failure | io.Error {
+  file = output.out else return false
+  if output.force { return false }
+
+  target = io.stat(file.path()) else return true
+  if target.kind is :file and target.size > 0 {
+    fail Failure {
+      blame: :bad_command,
+      message: "{file.text()} already has something in it. To replace it, use --force",
+    }
+  }
+
+  false
+}
+
+fn emit(output: Output, fill: fn(fn([u8]) fails io.Error) fails io.Error) fails Failure {
+  {
+    // Another program may have filled the file while the input was read, or may while this writes.
+    is_new = check_unfilled(output)
+    io.save_or_print(output.out?.path(), add => {
+      fill(add)
+
+      // A file that was there may be written in place, as /dev/stdout is, and so be full by now.
+      if is_new { _ = check_unfilled(output) }
+    })
+  } catch io.Error(e) {
     fail Failure { blame: :lost_output, message: "couldn't write the output: {e}" }
   }
 }

@@ -5,6 +5,7 @@ import server/scenarios {
   start_command, write_file,
 }
 import shlex
+import system { FakeDisk, FakeEnv }
 import ./moorings
 
 const sample = """
@@ -19,9 +20,9 @@ fn with_tool(scene: fn()) {
   scenarios.run(main, autostart: false, files: [("in", sample)], scene)
 }
 
-// Packs the file `in` as `reef`.
+// Packs the file `in` as `reef`, in place of any that's there.
 fn packed(options: Str) -> CommandResult {
-  run_command("pack in -o reef --threshold 29.5 {options}")
+  run_command("pack in -o reef --force --threshold 29.5 {options}")
 }
 
 fn refused(exit_code: Int, message: Str) -> CommandResult {
@@ -278,18 +279,21 @@ test "each kind of failure has its exit code" with scenarios {
 }
 
 test "an output never replaces its input" with scenarios {
+  force = each("", "--force")
   with_tool(() => {
-    expect run_command("pack in -o ./in --tolerance 1 --threshold 29")
+    expect run_command("pack in -o ./in --tolerance 1 --threshold 29 {force}")
       == refused(2, "--out would replace the input")
-    expect run_command("unpack in -o in") == refused(2, "--out would replace the input")
-    expect run_command("chart in -o in") == refused(2, "--out would replace the input")
+    expect run_command("unpack in -o in {force}") == refused(2, "--out would replace the input")
+    expect run_command("chart in -o in {force}") == refused(2, "--out would replace the input")
     expect read_file("in") == sample
   })
 }
 
 test "an output never replaces an input that was piped in" with scenarios {
+  force = each("", "--force")
   with_tool(() => {
-    expect run_command("pack - -o in --tolerance 1 --threshold 29", input: sample).exit_code == 2
+    outcome = run_command("pack - -o in --tolerance 1 --threshold 29 {force}", input: sample)
+    expect outcome.exit_code == 2 and outcome.stderr.contains("the piped input may have come from")
     expect read_file("in") == sample
   })
 }
@@ -297,7 +301,9 @@ test "an output never replaces an input that was piped in" with scenarios {
 test "whatever fails, the archive is the old one or the new one" with scenarios {
   with_tool(() => {
     expect packed("--tolerance 1").exit_code == 0
-    check_all_or_nothing("pack in -o reef --tolerance 0 --threshold 29.5", reads: ["unpack reef"])
+    check_all_or_nothing("pack in -o reef --force --tolerance 0 --threshold 29.5", reads: [
+      "unpack reef",
+    ])
   })
 }
 
@@ -375,5 +381,45 @@ test "a file that's filled while a command waits for its input is kept" with sce
     waiting.close_input()
     expect waiting.wait_for_exit(10s) == 2
     expect run_command("unpack mine").stdout == sample
+  })
+}
+
+test "a file that appears while an output is being written is kept"
+    with Fs, Disk, FileInfo, FileControl = FakeDisk.new(),
+      Env = FakeEnv { arguments: ["-o", "mine"], trusts_arguments: true } {
+  output = cli.read<Output>("reefcoder")
+  expect emit(output, add => {
+    add("an output")
+    io.save("mine", "notes")
+  }) fails Failure { blame: :bad_command, .. }
+
+  expect io.read_text("mine") == "notes"
+}
+
+test "a file is refused by name before the input is read, and --force replaces it" with scenarios {
+  job = each(Job.all)
+  with_tool(() => {
+    expect packed("--tolerance 0").exit_code == 0
+
+    // A piped input can't have come from a file of the other kind.
+    write_file("mine", if job == :pack { Job.unpack.bytes() } else { Job.pack.bytes() })
+
+    // Its input stays open, and nothing comes.
+    waiting = start_command("{job.command(true)} -o mine")
+    expect waiting.wait_for_exit(1s) == 2
+    expect waiting.stderr()
+      == "reefcoder: mine already has something in it. To replace it, use --force\n"
+
+    expect job.run(false, "-o expected") == CommandResult {}
+    expect job.run(false, "-o mine --force") == CommandResult {}
+    expect read_file_bytes("mine") == read_file_bytes("expected")
+  })
+}
+
+test "--force does nothing without -o" with scenarios {
+  job = each(Job.unpack, Job.chart)
+  with_tool(() => {
+    expect packed("--tolerance 0").exit_code == 0
+    expect job.run(false, "--force") == CommandResult { stdout: job.run(false, "").stdout }
   })
 }

@@ -1,6 +1,6 @@
 #!/bin/bash
-# However a command is given its input, its output never replaces that, and does replace an earlier
-# output. A fake disk can't show most of these ways.
+# However a command is given its input, its output never replaces that, and replaces an earlier
+# output only with --force. A fake disk can't show most of these ways.
 set -eu
 python3 "$(dirname "$0")/mooring.py" 50 4 > table
 
@@ -16,23 +16,33 @@ substituted() { "$PROGRAM" "$1" <(cat in) "${@:2}"; }
 failures=0
 complain() { echo "$*"; failures=$((failures + 1)); }
 
+# Takes some words of the message, and then the command.
+is_refused() {
+  local code=0
+  "${@:2}" 2> err || code=$?
+  [ $code = 2 ] && grep -q -e "$1" err
+}
+
 # Takes the input's file, and then the command.
 check() {
   for way in named linked redirected redirected_by_name redirected_both_ways piped piped_by_name \
     substituted; do
     cp "$1" in
+    rm -f expected out
     named "${@:2}" -o expected
-    rm -f out
     $way "${@:2}" -o out
     cmp out expected
     echo stale >> out
-    $way "${@:2}" -o out
+    cp out stale
+    is_refused --force $way "${@:2}" -o out || complain "$2, $way: an earlier output wasn't refused"
+    cmp out stale
+    $way "${@:2}" -o out --force
     cmp out expected
 
-    code=0
-    $way "${@:2}" -o in 2> err || code=$?
-    cmp -s in "$1" || complain "$2, $way: the input was replaced"
-    [ $code = 2 ] && grep -q 'would replace' err || complain "$2, $way: it wasn't refused"
+    for force in "" --force; do
+      is_refused 'would replace' $way "${@:2}" -o in $force || complain "$2, $way: it wasn't refused"
+      cmp -s in "$1" || complain "$2, $way: the input was replaced"
+    done
   done
 }
 
@@ -44,4 +54,21 @@ check table pack --tolerance 0.5 --threshold 29
 check lookalike pack --tolerance 0.5 --threshold 29
 check archive unpack
 check archive chart
+
+# A device, a pipe and an empty file need no --force, even if they're written in place.
+"$PROGRAM" chart archive -o /dev/null
+"$PROGRAM" chart archive -o /dev/stdout | cmp - expected
+"$PROGRAM" chart archive -o /dev/stdout > out
+cmp out expected
+"$PROGRAM" chart archive -o /dev/fd/3 3> out
+cmp out expected
+mkfifo fifo
+timeout 60 cat fifo > out &
+"$PROGRAM" chart archive -o fifo
+wait $!
+cmp out expected
+
+# /dev/stdout is a link like any other.
+is_refused --force "$PROGRAM" chart archive -o /dev/stdout >> out
+cmp out expected
 test $failures = 0

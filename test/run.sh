@@ -5,7 +5,7 @@ here=$(dirname "$0")
 
 python3 "$here/mooring.py" 2880 > mooring.csv
 for tolerance in 0 0.0025 0.02 0.5; do
-  "$PROGRAM" pack mooring.csv -o mooring.reef --tolerance $tolerance --threshold 29
+  "$PROGRAM" pack mooring.csv -o mooring.reef --force --tolerance $tolerance --threshold 29
   "$PROGRAM" unpack mooring.reef > restored.csv
   python3 "$here/compare.py" mooring.csv restored.csv $tolerance 29
 done
