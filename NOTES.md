@@ -27,7 +27,7 @@
 - A missing reading comes back as an empty cell, whatever marked it.
 - Times are kept to the microsecond, and a finer time or a leap second is refused. They come back in the first row's style and zone (or in UTC, if that zone would put one outside the years 0 to 9999), and one table can't mix seconds, times with a zone and times without.
 - Rows and columns may be in any order, which is kept. Times and depths may repeat. Blank lines are dropped. Rows that are nearly at the same time aren't joined into one moment.
-- A last line that isn't blank and doesn't end in a line feed is packed as it stands, even if it's the heading or ends in a carriage return. Once the archive is saved, `pack` warns that it may have been cut off, and gives its number, which counts blank lines.
+- A last line that isn't blank and doesn't end in a line feed is read as it stands. That includes a heading with no rows, and a row that ends in a carriage return. Once the archive is saved, `pack` warns that it may have been cut off, and gives its number, which counts blank lines.
 - An archive's expansion isn't limited, since a limit would refuse some real archives.
 - An output file is replaced all at once. Even with `--force` it's never the input file, named or redirected with `<`. A pipe doesn't say which file it came from, so with a piped input `pack` replaces only an archive or an empty file, and `unpack` and `chart` never replace an archive. These refusals come before the one that asks for `--force`.
 - The shell's own `>` and `>>` aren't checked, but `-o /dev/stdout` needs `--force` if it leads to a file that has something in it.

@@ -1,6 +1,7 @@
 // The command line, and all of the program's input and output.
 import cli
 import io
+import streams
 import system
 import ./archive { BlockSize, Contents }
 import ./chart
@@ -119,8 +120,13 @@ fn run(command: Command) fails Failure {
 
 fn pack(file: cli.FileOrDash, packing: Packing) fails Failure {
   output = Output { out: packing.out, force: packing.force }
-  packed = pack_table(read_sheet(file, output, packing.missing), packing)
+  (input, unended_line) = read_sheet(file, output, packing.missing)
+  packed = pack_table(input, packing)
   emit(output, add => add(packed))
+  if unended_line is some(number) {
+    name = system.unquoted_line(file.text())
+    Log.line("reefcoder: {name}: line {number} has no line ending, and may have been cut off")
+  }
 }
 
 // The promise to the user: how a restored reading compares with the text of its cell, and with the
@@ -203,17 +209,30 @@ fn read_time(option: Text?, style: stamps.Style) -> Stamp? fails Failure {
   }
 }
 
-fn read_sheet(file: cli.FileOrDash, output: Output, missing: [sheet.Code]) -> sheet.Table
+const byte_order_mark = "\u{feff}"
+
+// Also returns the last line's number, if that isn't blank and has no line feed.
+fn read_sheet(file: cli.FileOrDash, output: Output, missing: [sheet.Code]) -> (sheet.Table, Int?)
     fails Failure {
-  input = open_input(file, output, :readings)
+  var input = open_input(file, output, :readings)
   {
-    var reader = sheet.Reader.new(missing)
-    input.each_line(line => reader.add_line(line))
-    reader.finish()
+    var reader = sheet.Reader.new(missing), unended_line: Int? = none
+    var lines = streams.LineReader.new(system.no_limit)
+    while lines.next(() => input.next()) {
+      has_mark = lines.number == 1 and lines.line().starts_with(byte_order_mark)
+      line = lines.line()[if has_mark { byte_order_mark.size } else { 0 }..]
+      reader.add_line(line)
+
+      has_ending = lines.line_with_ending().ends_with("\n")
+      if not has_ending and not line.trim().is_empty() { unended_line = lines.number }
+    }
+
+    (reader.finish(), unended_line)
   } catch e {
     fail match e {
       sheet.Error(mistake) => Failure { blame: :bad_input, message: "{file.text()}: {mistake}" }
       io.Error(reason) => Failure { blame: :bad_command, message: "{reason}" }
+      streams.LineTooLong(_) => panic("a line has no limit")
     }
   }
 }
