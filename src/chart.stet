@@ -1,12 +1,12 @@
-// Draws an archive as SVG: the layers by depth and time, and below them the lift that was coded.
-// Only numbers and times go into it, so there's nothing to escape.
+// Draws an archive as SVG: the layers by depth and time, and below them the hot spells and the lift
+// that was coded. Only numbers and times go into it, so there's nothing to escape.
 import ./archive { Contents }
 import ./degrees
 import ./layers { Bands, Slices, share }
 import ./stamps { Stamp }
 
 const page_width = 1280
-const page_height = 700
+const page_height = 760
 const left = 90
 const plot_width = 1080
 
@@ -41,6 +41,7 @@ pub fn draw(contents: Contents, from: Stamp?, to: Stamp?) -> Text? {
     "{slices.moment_count.with_noun("moment", "moments")}. Orange and red water is above the threshold of {degrees.text(contents.header.limits.threshold)} °C.{averaged}",
   )
   draw_layers(edit svg, contents, slices)
+  draw_hot_spells(edit svg, slices)
   lift_panel = draw_lift(edit svg, slices)
   draw_renewals(edit svg, contents, slices, lift_panel)
   draw_times(edit svg, slices, contents.record.heading.time_style, lift_panel)
@@ -129,13 +130,33 @@ fn draw_legend(edit svg: Text, panel: Panel, bands: Bands, shown: (Int, Int)) {
   label(edit svg, x + 24, y + 34.0, "start", "failed")
 }
 
+fn draw_hot_spells(edit svg: Text, slices: Slices) {
+  (top, height) = (524, 20)
+  var marks = ""
+  for x, is_hot in slices.hot {
+    if is_hot { marks.add(bar(x, F64(top), F64(top + height))) }
+  }
+
+  words = if marks.is_empty() {
+    "Hot spells: no reading is above the threshold at these times."
+  } else {
+    "Hot spells: a mark shows each column that holds a reading above the threshold."
+  }
+
+  label(edit svg, left, F64(top - 10), "start", words)
+
+  // The frame stands clear, or it would hide a mark in the first or the last column.
+  line(edit svg, "M{left - 3} {top - 3}h{plot_width + 6}v{height + 6}h-{plot_width + 6}z")
+  fill(edit svg, marks, "#a50f15")
+}
+
 fn draw_lift(edit svg: Text, slices: Slices) -> Panel {
   var reach = 0.1
   for slot in slices.columns {
     if slot?.lifts is some(lifts) { reach = max(reach, max(-lifts.least, lifts.most)) }
   }
 
-  panel = Panel { top: 530, height: 130, first: 1.1 * reach, last: -1.1 * reach }
+  panel = Panel { top: 590, height: 130, first: 1.1 * reach, last: -1.1 * reach }
   var outline = "", previous: (F64, F64)? = none
   for x, slot in slices.columns {
     ends = (slot?.lifts).map(lifts => (panel.y(lifts.most), panel.y(lifts.least)))

@@ -281,3 +281,95 @@ test "times are marked at round times of the record's own zone" {
   // The record begins at 05:45, and the plot is 1,080 pixels for 300 minutes.
   expect times[0].at == F64(left + 54)
 }
+
+fn strip_of(picture: Picture) -> pictures.Strip { picture.strip else panic("there's a strip") }
+
+// Counts from the first column of water.
+fn marked_columns(picture: Picture) -> List<Int> {
+  first = picture.bars.map(bar => bar.x).min() else panic("there's water")
+  strip_of(picture).marks.map(mark => mark.x - first)
+}
+
+table Heat  | degrees: F64? {
+  cool      | 20.0
+  just_cool | 26.999
+  equal     | 27.0
+  just_hot  | 27.001
+  hot       | 31.0
+  failed    | none
+}
+
+// These are so near each other, or so far apart, that some share a column and some don't.
+const odd_seconds = [0, 1, 2, 40, 50, 700, 50_001, 99_950, 99_999, 100_003]
+
+type Nth = Int where 0 <= it < 10
+
+test "just the columns that hold a reading above the threshold are marked" (
+  rows: [(Nth, [Heat; 3]); 6],
+  from: Nth?,
+  to: Nth?,
+) {
+  set_time_limit(120s)
+  var record =
+    moorings.sampled(3, 6, (nth, moment) => rows[moment].1[nth.to_int_clamped(1, 3) - 1].degrees)
+  record.times = rows.map(((nth, _)) => Stamp(odd_seconds[nth] * 1_000_000))
+  record.heading.sensors[2].depth = 2_000
+
+  charted = rows.filter(((nth, _)) => (from else 0) <= nth <= (to else 9))
+  seconds = charted.map(((nth, _)) => odd_seconds[nth])
+  (start, end) = (seconds.min() else return, seconds.max() else return)
+  var expected = Set<Int>()
+  for at, (_, heats) in charted {
+    if not heats.has(:just_hot) and not heats.has(:hot) { continue }
+    if start == end {
+      for x in 0..1080 { expected.add(x) }
+    } else {
+      // The first and last times have the end columns, and any other has the nearest.
+      expected.add((2 * 1079 * (seconds[at] - start) + end - start) / (2 * (end - start)))
+    }
+  }
+
+  picture = picture_of(
+    record,
+    from.map(nth => Stamp(odd_seconds[nth] * 1_000_000)),
+    to.map(nth => Stamp(odd_seconds[nth] * 1_000_000)),
+  )
+  expect marked_columns(picture) == expected.keys().sorted()
+  expect strip_of(picture).label.contains("no reading is above the threshold")
+    == expected.is_empty()
+}
+
+test "a mark is below its own water, and none is below water that's only blended" {
+  picture =
+    picture_of(moorings.sampled(2, 61, (_, moment) => if moment is 20 | 21 { 30.0 } else { 25.0 }))
+  marks = strip_of(picture).marks
+  expect marks.size == 2
+  for at, mark in marks {
+    expect (F64(mark.x) - place(picture.times, F64((20 + at) * 60))).abs() <= 1.0
+  }
+
+  expect picture.swatch_at(20.5, 1.5) == 0
+}
+
+test "a mark is tall, and clear of its frame and of all the other bars" {
+  // The water at the top is always hot, so the end columns are marked.
+  picture = picture_of(moorings.wavy(24, 61))
+  (frame, marks) = (strip_of(picture).frame, strip_of(picture).marks)
+  expect marks.size == 61
+  for mark in marks {
+    expect mark.bottom - mark.top >= 16.0
+    expect frame.left + 1.0 <= F64(mark.x) and F64(mark.x + 1) <= frame.right - 1.0
+    expect frame.top + 1.0 <= mark.top and mark.bottom <= frame.bottom - 1.0
+  }
+
+  // This leaves room for the labels.
+  expect picture.bars.all(bar => bar.bottom < frame.top - 25.0 or bar.top > frame.bottom + 25.0)
+}
+
+const saved_month: [u8] = embed "../test/archives/month.reef"
+
+test "an archive that was saved earlier gets the strip" {
+  picture =
+    pictures.read(draw(archive.unpack(saved_month), none, none) else panic("it has moments"))
+  expect not strip_of(picture).marks.is_empty()
+}

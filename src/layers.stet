@@ -1,6 +1,7 @@
 // Reduces an archive to what a chart shows: a column of water for each slice of time.
 import ./archive { Contents }
 import ./degrees { ticks_per_degree }
+import ./record { Record }
 import ./stamps { Stamp }
 
 // In meters.
@@ -16,12 +17,14 @@ pub fn Column.warmest(self, sensors: [Int]) -> F64? {
 }
 
 // A column is none where nothing was recorded. `is_averaged` says that some moments share one.
+// `hot` says whether each column holds a reading above the threshold, whatever its mean.
 pub data Slices {
   start: Stamp,
   end: Stamp,
   moment_count: Size,
   is_averaged: Bool,
   columns: List<Column?>,
+  hot: List<Bool>,
 }
 
 type Totals { sums: List<F64>, counts: List<Int>, lifts: Lifts? = none, first: Stamp, last: Stamp }
@@ -44,7 +47,7 @@ pub fn slices(contents: Contents, from: Stamp?, to: Stamp?, width: Size) -> Slic
   for moment, stamp in record.times {
     if not (start <= stamp <= end) { continue }
     lift = contents.movement.lifts[moment].map(nodes => nodes * meters_per_node)
-    x = (share(stamp, start, end) * F64(width - 1)).round().to_int_clamped(0, width - 1)
+    x = column_at(stamp, start, end, width)
     var total = totals[x].take() else Totals {
       sums: List.filled(sensor_count, 0.0),
       counts: List.filled(sensor_count, 0),
@@ -63,7 +66,31 @@ pub fn slices(contents: Contents, from: Stamp?, to: Stamp?, width: Size) -> Slic
   }
 
   is_averaged = totals.count(total => total is not none) < times.size
-  Slices { start, end, moment_count: times.size, is_averaged, columns }
+  hot = hot_columns(record, contents.header.limits.threshold, start, end, width)
+  Slices { start, end, moment_count: times.size, is_averaged, columns, hot }
+}
+
+fn column_at(stamp: Stamp, start: Stamp, end: Stamp, width: Size) -> Int {
+  (share(stamp, start, end) * F64(width - 1)).round().to_int_clamped(0, width - 1)
+}
+
+fn hot_columns(
+  record: Record,
+  threshold: Int,
+  start: Stamp,
+  end: Stamp,
+  width: Size,
+) -> List<Bool> {
+  var hot = List.filled(width, false)
+  for moment, stamp in record.times {
+    if start <= stamp <= end
+        and record.row(moment).any(cell => cell is some(reading) and reading > threshold) {
+      hot[column_at(stamp, start, end, width)] = true
+    }
+  }
+
+  // A single time fills every column.
+  if start == end { List.filled(width, hot.has(true)) } else { hot }
 }
 
 // How far a time is from `start` to `end`.

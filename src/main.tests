@@ -7,6 +7,7 @@ import server/scenarios {
 import shlex
 import system { FakeDisk, FakeEnv }
 import ./moorings
+import ./pictures
 
 const sample = """
   time,2m,5m,9m
@@ -488,5 +489,33 @@ test "a cut table that isn't saved gets only its error" with scenarios {
 
     unsaved = run_command("pack in -o no/reef --tolerance 1 --threshold 29")
     expect unsaved.exit_code == 3 and unsaved.stderr.lines().size == 1
+  })
+}
+
+test "a table is kept, and its one hot moment is marked though its column's mean is cool"
+    with scenarios {
+  text = "time,2m,9m\n0,30.00,24.03\n1,27.00,24.10\n50000,29.00,24.20\n100000,28.00,24.30\n"
+  with_tool(() => {
+    write_file("t.csv", text)
+    write_file("cut.csv", cut_table)
+    expect run_command("pack t.csv -o a.reef --tolerance 0 --threshold 29") == CommandResult {}
+    expect run_command("unpack a.reef -o t.csv")
+      == refused(2, "t.csv already has something in it. To replace it, use --force")
+    expect run_command(
+      "pack - -o a.reef --tolerance 0.1 --threshold 29",
+      input: "time,5m\n0,26.50\n",
+    ) == refused(2, "a.reef already has something in it. To replace it, use --force")
+    expect run_command("chart a.reef -o a.reef --force")
+      == refused(2, "--out would replace the input")
+    expect run_command("unpack a.reef --force") == CommandResult { stdout: text }
+
+    expect run_command("chart a.reef -o layers.svg") == CommandResult {}
+    picture = pictures.read(read_file("layers.svg") else "")
+    expect (picture.strip?.marks else []).map(mark => F64(mark.x))
+      == [pictures.place(picture.times, 0.0)]
+
+    expect run_command("pack cut.csv -o a.reef --force --tolerance 0 --threshold 29")
+      == warned("cut.csv", 3)
+    expect run_command("unpack a.reef").stdout == "time,2m,9m\n0,29.51,24.03\n60,29.50,2.00\n"
   })
 }

@@ -10,17 +10,24 @@ pub data Bar { color: Text, x: Int, top: F64, bottom: F64 }
 // A color in the legend. Its label is at its bottom edge, and is the band's coolest temperature.
 pub data Swatch { color: Text, top: F64, label: Text }
 
+// The frame around a panel.
+pub data Frame { left: F64, top: F64, right: F64, bottom: F64 }
+
+// The strip of hot spells: its label, the frame below that, and the bars that begin inside that.
+pub data Strip { label: Text, frame: Frame, marks: List<Bar> }
+
 pub data Picture {
   depths: List<Tick> = [],
   lifts: List<Tick> = [],
   times: List<Tick> = [],
-  bars: List<Bar> = [],
+  bars: List<Bar> = [],  // All but the strip's.
+  strip: Strip? = none,
   legend: List<Swatch> = [],
   triangles: List<F64> = [],  // How far across the page each is.
 }
 
 pub fn read(svg: Str) -> Picture {
-  var picture = Picture {}, ticks = List<Tick>()
+  var picture = Picture {}, ticks = List<Tick>(), frames = List<Frame>()
   lines = svg.lines()
   for at, line in lines {
     if line.contains(">Depth (m)<") { picture.depths = replace(edit ticks, []) }
@@ -45,8 +52,18 @@ pub fn read(svg: Str) -> Picture {
         picture.triangles.push(x)
       } else if shape.contains("h1V") {
         picture.bars.push(Bar { color, x: pixel(x), top: y, bottom: numbers[3] })
+      } else if color == "none" {
+        frames.push(Frame { left: x, top: y, right: x + numbers[2], bottom: y + numbers[3] })
       }
     }
+  }
+
+  if lines.first_where(line => line.contains(">Hot spells")) is some(label) {
+    y = number(attribute(label, "y"))
+    frame = frames.first_where(each => y < each.top < y + 15.0) else panic("it labels a frame")
+    marks = picture.bars.filter(bar => frame.top <= bar.top <= frame.bottom)
+    picture.bars.retain(bar => not marks.has(bar))
+    picture.strip = Strip { label: content(label), frame, marks }
   }
 
   picture

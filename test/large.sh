@@ -23,3 +23,10 @@ hot=$(awk -F, 'NR > 1 { for (i = 2; i <= NF; i++) if ($i != "" && $i > 29) n++ }
 
 "$PROGRAM" chart year.reef -o year.svg
 python3 -c 'import xml.etree.ElementTree as tree; tree.parse("year.svg")'
+
+# At this threshold the heat comes and goes, and the strip marks just the columns that hold some.
+"$PROGRAM" pack year.csv -o year.reef --force --tolerance 0.1 --threshold 30.3
+"$PROGRAM" chart year.reef | grep "fill='#a50f15'" | grep -o 'M[0-9]*' > marks
+awk -F, 'NR > 1 { for (i = 2; i <= NF; i++) if ($i != "" && $i > 30.3) hot[NR - 2] = 1 }
+  END { for (minute = 0; minute < 52 * 10080; minute++) if ((minute % 10080) in hot)
+    print "M" (90 + int(minute * 1079 / (52 * 10080 - 1) + 0.5)) }' week.csv | uniq | cmp - marks
