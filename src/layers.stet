@@ -36,6 +36,21 @@ const longest_pause = 3
 pub fn slices(contents: Contents, from: Stamp?, to: Stamp?, width: Size) -> Slices? {
   require width >= 2
 
+  // A column is hot just if it holds a moment of the range at which some reading is above the
+  // threshold.
+  claim if result is some(found) {
+    found.hot.size == width and every x in 0..width {
+      found.hot[x] == any moment, stamp in contents.record.times {
+        (from else stamp) <= stamp <= (to else stamp)
+          and (found.start == found.end or column_at(stamp, found.start, found.end, width) == x)
+          and has_heat(contents.record, moment, contents.header.limits.threshold)
+      }
+    }
+  }
+
+  claim (result is none)
+    == every stamp in contents.record.times { not ((from else stamp) <= stamp <= (to else stamp)) }
+
   record = contents.record
   times = record.times.filter(stamp => (from else stamp) <= stamp <= (to else stamp)).sorted()
   start = try times.first()
@@ -70,6 +85,13 @@ pub fn slices(contents: Contents, from: Stamp?, to: Stamp?, width: Size) -> Slic
   Slices { start, end, moment_count: times.size, is_averaged, columns, hot }
 }
 
+spec fn has_heat(record: Record, moment: Int, threshold: Int) -> Bool {
+  count = record.heading.sensors.size
+  any at in moment * count..(moment + 1) * count {
+    record.readings.get(at) is some(some(reading)) and reading > threshold
+  }
+}
+
 fn column_at(stamp: Stamp, start: Stamp, end: Stamp, width: Size) -> Int {
   (share(stamp, start, end) * F64(width - 1)).round().to_int_clamped(0, width - 1)
 }
@@ -81,8 +103,24 @@ fn hot_columns(
   end: Stamp,
   width: Size,
 ) -> List<Bool> {
+  claim result.size == width and every x in 0..width {
+    result[x] == any moment, stamp in record.times {
+      start <= stamp <= end
+        and (start == end or column_at(stamp, start, end, width) == x)
+        and has_heat(record, moment, threshold)
+    }
+  }
+
   var hot = List.filled(width, false)
   for moment, stamp in record.times {
+    invariant hot.size == width and every x in 0..width {
+      hot[x] == any earlier in 0..moment {
+        start <= record.times[earlier] <= end
+          and column_at(record.times[earlier], start, end, width) == x
+          and has_heat(record, earlier, threshold)
+      }
+    }
+
     if start <= stamp <= end
         and record.row(moment).any(cell => cell is some(reading) and reading > threshold) {
       hot[column_at(stamp, start, end, width)] = true
@@ -90,7 +128,7 @@ fn hot_columns(
   }
 
   // A single time fills every column.
-  if start == end { List.filled(width, hot.has(true)) } else { hot }
+  if start == end { List.filled(width, hot[column_at(start, start, end, width)]) } else { hot }
 }
 
 // How far a time is from `start` to `end`.
