@@ -284,10 +284,14 @@ test "times are marked at round times of the record's own zone" {
 
 fn strip_of(picture: Picture) -> pictures.Strip { picture.strip else panic("there's a strip") }
 
-// Counts from the first column of water.
 fn marked_columns(picture: Picture) -> List<Int> {
-  first = picture.bars.map(bar => bar.x).min() else panic("there's water")
-  strip_of(picture).marks.map(mark => mark.x - first)
+  strip_of(picture).marks.map(mark => mark.x - left)
+}
+
+test "a string that never works has a strip with no marks" {
+  picture = picture_of(moorings.sampled(3, 6, (_, _) => none))
+  expect marked_columns(picture).is_empty()
+  expect strip_of(picture).label.contains("no reading is above the threshold")
 }
 
 table Heat  | degrees: F64? {
