@@ -1,8 +1,7 @@
 # Notes
 
 ## Open questions
-- **Should two runs that save to one name at the same instant shut each other out?** They don't. Without `--force`, the file is looked at before the input is read and again before it's written, and a new name once more when the output is complete. What another program saves there after the last look is replaced. To rule that out, `unpack` would have to hold its whole output in memory, or the program be allowed to edit the output's folder.
-- **Which column holds a moment, when a chart has only one time?** All of them, since the layers stretch that time across the page, so a hot reading marks the whole strip. The alternative is to mark only the first column.
+- **Should a sensor show its `degree_weeks` on a day when it has no covered time?** It doesn't. That's one of its "later cells", so it's empty even if the 83 days before had heat. That heat still counts on the next day that the sensor covers.
 
 ## Rules that must always hold
 1. Every reading comes back within the tolerance that I chose.
@@ -15,6 +14,8 @@
 8. An archive that I saved keeps restoring the same table in every later version.
 9. Without `--force`, `-o` never changes a file that already has something in it.
 10. Every reading above my threshold, in the times that I chart, has a mark in its column, and every mark has such a reading.
+11. Whatever the tolerance, the hours, hot hours, spells and longest spell are those of my original table.
+12. My original table's degree-hours are never below `least` or above `most`.
 
 ## Other rules
 - A reading that equals the threshold is on neither side. It comes back exactly, and no other reading comes back equal to the threshold. So a count of hot readings is unchanged whether it uses > or >=.
@@ -29,9 +30,20 @@
 - Rows and columns may be in any order, which is kept. Times and depths may repeat. Blank lines are dropped. Rows that are nearly at the same time aren't joined into one moment.
 - A last line that isn't blank and doesn't end in a line feed is read as it stands. That includes a heading with no rows, and a row that ends in a carriage return. Once the archive is saved, `pack` warns that it may have been cut off, and gives its number, which counts blank lines.
 - An archive's expansion isn't limited, since a limit would refuse some real archives.
-- An output file is replaced all at once. Even with `--force` it's never the input file, named or redirected with `<`. A pipe doesn't say which file it came from, so with a piped input `pack` replaces only an archive or an empty file, and `unpack` and `chart` never replace an archive. These refusals come before the one that asks for `--force`.
+- An output file is replaced all at once. Even with `--force` it's never the input file, named or redirected with `<`. A pipe doesn't say which file it came from, so with a piped input `pack` replaces only an archive or an empty file, and `unpack`, `chart` and `heat` never replace an archive. These refusals come before the one that asks for `--force`.
+- Two runs that save to one name at the same instant don't shut each other out. Without `--force`, the file is looked at before the input is read and again before it's written, and a new name once more when the output is complete. What another program saves there after the last look is replaced.
 - The shell's own `>` and `>>` aren't checked, but `-o /dev/stdout` needs `--force` if it leads to a file that has something in it.
 - The chart's layers are drawn from the restored readings, and its lift from the stored displacements. The lift is measured from the profile in use, so it may jump at a new one. It's blank before the first profile, and while no sensor works.
 - The layers show each column's mean, and the strip below them marks each column that holds a reading above the threshold. A column between two moments holds none, so it has no mark even if its blended water is orange.
+- A chart that has only one time stretches it over every column, so a hot reading then marks the whole strip.
 - Where sensors share a depth, the chart shows the warmest that works. It reaches from the top to the bottom sensor that ever works, so a dead one beyond those isn't shown.
 - The chart leaves a pause of more than three usual intervals blank.
+- For `heat`, each sensor's readings are taken in time order, without its missing cells. Of several at one time, only the warmest counts.
+- A sensor's usual interval is the median gap between those readings over the whole archive (of two middle gaps, the shorter), or 0 if there's no gap. `--interval` replaces it for every sensor. That's above 0, with up to 6 decimal places, and has to fit a 64-bit count of microseconds (292,000 years).
+- A reading covers the time until the next one's, if that's at most 1.5 usual intervals away. Otherwise, or if it's the last, it covers one usual interval. That time is hot if the reading is above the threshold. Uncovered time is neither hot nor cool, and ends a spell.
+- `heat`'s `--from` and `--to` cut covered time at those instants, so a reading at `--to` adds nothing. If no sensor has any time left, it exits with 1 and writes nothing.
+- `heat` lists the sensors shallowest first, and in column order where their depths are the same to the millimeter. One with no covered time has `0.0000` hours, and its later cells are empty.
+- Degree-hours are over hot time only, and are measured from the threshold or from `--base`, which is from -50 up to the threshold, with up to 6 decimal places. `least` lowers each hot reading by the tolerance that `info` gives, but not below the threshold, and `most` raises it by that.
+- Each of `heat`'s figures but `spells` has four decimal places, and is rounded once from its exact value: `least` down, `most` up, and the others to the nearest, with halves up.
+- `--daily` has rows for each day on which any sensor has covered time. Covered time is cut at midnight, so a spell across it counts in both days. `degree_weeks` is the exact degree-hours of that day and the 83 calendar days before it, from `--from` to `--to`, divided by 168.
+- Days run from midnight in the first row's zone. Where times are seconds, a day is the seconds divided by 86400, rounded down. A day beyond the years 0 to 9999 keeps that zone, and is written like `10000-01-01` or `-0001-12-31`.
