@@ -6,16 +6,19 @@ import system
 import ./archive { BlockSize, Contents }
 import ./chart
 import ./correction { Limits, Threshold, Tolerance }
-import ./degrees
+import ./degrees { Reading }
+import ./heat
 import ./numerals { compare }
 import ./sheet
 import ./stamps { Stamp }
+import ./stress { Gauge, Period }
 
 // Compresses a string of thermometers as one temperature profile, lifted and lowered by waves.
 type Command =
   | pack(readings: cli.FileOrDash, Packing)   // compress a CSV table of temperatures
   | unpack(archive: cli.FileOrDash, Output)   // restore the table
   | chart(archive: cli.FileOrDash, Charting)  // draw the layers' movement as SVG
+  | heat(archive: cli.FileOrDash, Heating)    // report the heat stress at each depth as CSV
   | info(archive: cli.FileOrDash)             // say what an archive holds, and within what limits
 
 // This has one place fewer than a tick, so a threshold is an even number of ticks.
@@ -45,6 +48,19 @@ data Charting {
   force: Bool,     // replace an output file that has something in it
 }
 
+type BaseDegrees = Degrees where -50 <= it < 150, "has to be from -50 up to the archive's threshold"
+type Seconds = Decimal(6)
+type IntervalSeconds = Seconds where it > 0, "has to be above 0"
+
+data Heating {
+  out: cli.File?,              // where to save it, in place of standard output
+  from: Text?,                 // the instant to count from
+  to: Text?,                   // the instant to count up to
+  base: BaseDegrees?,          // where degree-hours are measured from, in place of the threshold
+  interval: IntervalSeconds?,  // the usual time between readings, in place of each sensor's median
+  force: Bool,                 // replace an output file that has something in it
+}
+
 Command is cli.Cli
 
 Packing is cli.Cli {
@@ -56,6 +72,14 @@ Packing is cli.Cli {
 
 Output is cli.Cli { out as "-o --out" }
 Charting is cli.Cli { out as "-o --out", from as "--from TIME", to as "--to TIME" }
+
+Heating is cli.Cli {
+  out as "-o --out"
+  from as "--from TIME"
+  to as "--to TIME"
+  base as "--base DEGREES"
+  interval as "--interval SECONDS"
+}
 
 table Blame   | exit_code: u8 {
   bad_input   | 1
@@ -86,6 +110,7 @@ spec fn is_forced(command: Command) -> Bool {
     :pack(_, packing) => packing.force
     :unpack(_, output) => output.force
     :chart(_, charting) => charting.force
+    :heat(_, heating) => heating.force
     :info(_) => false
   }
 }
@@ -111,6 +136,7 @@ fn run(command: Command) fails Failure {
       emit(output, add => sheet.write(contents.record, add))
     }
     :chart(file, charting) => draw_chart(file, charting)
+    :heat(file, heating) => report_heat(file, heating)
     :info(file) => {
       contents = open_archive(file, standard_output)
       emit(standard_output, add => add(describe(contents)))
@@ -177,19 +203,46 @@ fn draw_chart(file: cli.FileOrDash, charting: Charting) fails Failure {
   emit(output, add => add(svg))
 }
 
+fn report_heat(file: cli.FileOrDash, heating: Heating) fails Failure {
+  output = Output { out: heating.out, force: heating.force }
+  contents = open_archive(file, output)
+  style = contents.record.heading.time_style
+  query = heat.Query {
+    period: Period.between(read_time(heating.from, style), read_time(heating.to, style)),
+    gauge: read_gauge(contents.header.limits, heating.base),
+    interval: heating.interval.map(seconds => seconds.units),
+  }
+
+  report = heat.totals(contents.record, query)
+    else fail Failure { blame: :bad_input, message: "there is no covered time to report" }
+  emit(output, add => add(report))
+}
+
+fn read_gauge(stored: Limits, option: BaseDegrees?) -> Gauge fails Failure {
+  base = option.map(given => given.units * 10) else stored.threshold
+  if base > stored.threshold {
+    fail Failure {
+      blame: :bad_command,
+      message: "--base can't be above the archive's threshold, {degrees.text(stored.threshold)}",
+    }
+  }
+
+  Gauge { limits: Limits { ..stored, tolerance: asked_tolerance(stored) }, base: Reading(base) }
+}
+
+// This puts back the tick that `pack_table` may have set aside for rounding.
+fn asked_tolerance(stored: Limits) -> Tolerance { stored.tolerance.round_up(10) }
+
 fn describe(contents: Contents) -> Text {
   (header, record) = (contents.header, contents.record)
   missing = record.readings.count(cell => cell is none)
   hot = record.readings.count(cell => cell is some(reading) and reading > header.limits.threshold)
-
-  // This puts back the tick that `pack_table` may have set aside for rounding.
-  tolerance = header.limits.tolerance.round_up(10)
   """
     sensors    {header.heading.sensors.size}
     moments    {header.moment_count}
     readings   {record.readings.size - missing}
     missing    {missing}
-    tolerance  {degrees.text(tolerance)}
+    tolerance  {degrees.text(asked_tolerance(header.limits))}
     threshold  {degrees.text(header.limits.threshold)}
     above it   {hot}
     profiles   {contents.movement.renewals.size}

@@ -286,6 +286,7 @@ test "an output never replaces its input" with scenarios {
       == refused(2, "--out would replace the input")
     expect run_command("unpack in -o in {force}") == refused(2, "--out would replace the input")
     expect run_command("chart in -o in {force}") == refused(2, "--out would replace the input")
+    expect run_command("heat in -o in {force}") == refused(2, "--out would replace the input")
     expect read_file("in") == sample
   })
 }
@@ -327,6 +328,7 @@ table Job | verb: Str | input: Str | options: Str {
   pack    | "pack"    | "in"       | "--tolerance 0.1 --threshold 29"
   unpack  | "unpack"  | "reef"     | ""
   chart   | "chart"   | "reef"     | ""
+  heat    | "heat"    | "reef"     | ""
 }
 
 fn Job.command(self, is_piped: Bool) -> Text {
@@ -418,7 +420,7 @@ test "a file is refused by name before the input is read, and --force replaces i
 }
 
 test "--force does nothing without -o" with scenarios {
-  job = each(Job.unpack, Job.chart)
+  job = each(Job.unpack, Job.chart, Job.heat)
   with_tool(() => {
     expect packed("--tolerance 0").exit_code == 0
     expect job.run(false, "--force") == CommandResult { stdout: job.run(false, "").stdout }
@@ -517,5 +519,138 @@ test "a table is kept, and its one hot moment is marked though its column's mean
     expect run_command("pack cut.csv -o a.reef --force --tolerance 0 --threshold 29")
       == warned("cut.csv", 3)
     expect run_command("unpack a.reef").stdout == "time,2m,9m\n0,29.51,24.03\n60,29.50,2.00\n"
+  })
+}
+
+const heat_titles = "sensor,hours,hot_hours,spells,longest_hours,degree_hours,least,most"
+
+fn printed(lines: [Text]) -> CommandResult { CommandResult { stdout: lines.join("\n") + "\n" } }
+
+// Runs a scene in which the table has been packed as `reef`.
+fn with_archive(text: Str, tolerance: Str, threshold: Str, scene: fn()) {
+  with_tool(() => {
+    write_file("in", text)
+    expect run_command("pack in -o reef --tolerance {tolerance} --threshold {threshold}")
+      == CommandResult {}
+    scene()
+  })
+}
+
+const night = """
+  time,9m,2m,5m
+  2026-03-01T21:30:00+10:00,28.0,29.5,
+  2026-03-01T22:30:00+10:00,29.7,30.5,NA
+  2026-03-01T23:30:00+10:00,,30.0,
+  2026-03-02T00:30:00+10:00,29.9,29.0,
+  2026-03-02T01:30:00+10:00,28.0,31.0,
+  2026-03-02T09:30:00+10:00,28.0,30.0,
+
+  """
+
+const shuffled = """
+  time,3m,3
+  600,30.0,
+  0,29.0,
+  300,,30.0
+  1260,31.0,
+  1260,29.5,
+  1860,30.0,
+  2460,28.0,
+  7171200,30.0,
+  7257600,30.0,
+
+  """
+
+test "heat has a row for each sensor, shallowest first, over all time or between two instants"
+    with scenarios {
+  with_archive(night, "0.04", "29.47", () => {
+    expect run_command("heat reef") == printed([
+      heat_titles,
+      "2m,6.0000,5.0000,3,3.0000,3.6500,3.4600,3.8500",
+      "5m,0.0000,,,,,,",
+      "9m,5.0000,2.0000,2,1.0000,0.6600,0.5800,0.7400",
+    ])
+    expect run_command("heat reef --from 2026-03-01T13:00:00Z --to 2026-03-02T01:45:00+10:00")
+      == printed([
+        heat_titles,
+        "2m,2.7500,1.7500,2,1.5000,1.4275,1.3575,1.4975",
+        "5m,0.0000,,,,,,",
+        "9m,1.7500,1.5000,2,1.0000,0.5450,0.4850,0.6050",
+      ])
+  })
+}
+
+test "--interval replaces every sensor's, even one that has a single reading" with scenarios {
+  with_archive(shuffled, "0", "29", () => {
+    expect run_command("heat reef --interval 400 --to 86400") == printed([
+      heat_titles,
+      "3m,0.7222,0.4444,2,0.3333,0.6111,0.6111,0.6112",
+      "3,0.1111,0.1111,1,0.1111,0.1111,0.1111,0.1112",
+    ])
+  })
+}
+
+test "a base is from -50 up to the threshold, and an interval is above 0" with scenarios {
+  with_archive("t,1\n0,30\n3600,29\n", "0", "29.47", () => {
+    for option in [
+      "base 29.470001", "base 150", "base -50.000001", "base 1.0000001", "base warm", "interval 0",
+      "interval -1", "interval 1.0000001", "interval 1h",
+    ] {
+      outcome = run_command("heat reef -o out --{option}")
+      expect outcome.exit_code == 2 and outcome.stderr.contains(option.cut(' ').0)
+    }
+
+    expect read_file("out") is none
+    expect run_command("heat reef --base 29.47") == run_command("heat reef")
+    expect run_command("heat reef --base -50")
+      == printed([heat_titles, "1,2.0000,1.0000,1,1.0000,80.0000,80.0000,80.0000"])
+    expect run_command("heat reef --interval 0.000001")
+      == printed([heat_titles, "1,0.0000,0.0000,1,0.0000,0.0000,0.0000,0.0001"])
+  })
+}
+
+test "heat writes nothing if no time is covered, or if it fails as a chart would" with scenarios {
+  with_archive("t,1,2\n0,30,\n60,30,30\n", "0", "29", () => {
+    no_time = refused(1, "there is no covered time to report")
+    for period in ["--to 0", "--from 120", "--from 30 --to 30", "--from 40 --to 20"] {
+      expect run_command("heat reef -o out {period}") == no_time
+    }
+
+    expect run_command("heat reef -o out --to noon")
+      == refused(2, "'noon' isn't a time like the archive's, such as 0")
+    expect run_command("heat in -o out") == refused(1, "in: this isn't a reef archive")
+    expect run_command("heat reef -o no/out").exit_code == 3
+
+    write_file("in", each("t,1\n", "t,1\n0,30\n0,31\n"))
+    expect packed("--tolerance 0").exit_code == 0
+    expect run_command("heat reef -o out") == no_time
+    expect read_file("out") is none
+  })
+}
+
+test "heat writes a sensor's heading as unpack does" with scenarios {
+  with_archive("t,\" 2 m\",\"3\rm\",+4.50\n0,30,30,30\n60,30,30,30\n", "0", "29", () => {
+    names = run_command("heat reef").stdout.lines()[1..].map(line => line.cut(',').0)
+    expect "t,{names.join(",")}" == run_command("unpack reef").stdout.lines()[0]
+  })
+}
+
+test "least and most hold readings that are finer than a tick" with scenarios {
+  // Each reading covers 100,000 hours, so a hundredth of a tick shows in the last place.
+  hundredths = each(1, 99, 101, 899, 901, 999, 1001, 1099, 1899, 1901, 1999)
+  excess = Exact.units(hundredths * 1000)
+  with_archive("t,1\n0,{exact("29") + excess}\n", "0.000001", "29", () => {
+    cells = run_command("heat reef --interval 360000000").stdout.lines()[1].split(',').list()
+    expect exact(cells[6]) <= excess * 100_000 <= exact(cells[7])
+    expect exact(cells[7]) - exact(cells[5]) == exact("0.1")
+  })
+}
+
+test "the longest interval and the widest degrees overflow nothing" with scenarios {
+  with_archive("t,1\n-62167219200,150\n253402300799,150\n", "150", "149.5", () => {
+    expect run_command("heat reef --base -50 --interval 9223372036854.775807") == printed([
+      heat_titles,
+      "1,2649705988.0149,2649705988.0149,1,2649705988.0149,529941197602.9875,528616344608.9800,927397095805.2283",
+    ])
   })
 }
