@@ -202,7 +202,7 @@ fn draw_times(edit svg: Text, slices: Slices, style: stamps.Style, panel: Panel)
   interval = seconds * 1_000_000
 
   // The marks are at round times of the record's own zone.
-  offset = if style is :calendar(_, some(minutes)) { minutes * 60_000_000 } else { 0 }
+  offset = style.offset()
   round = (slices.start + offset).ceil_div(interval) * interval - offset
   y = panel.top + panel.height
   for stamp in (if round > slices.end { slices.start } else { round })..=slices.end by interval {

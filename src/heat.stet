@@ -3,7 +3,8 @@ import csv
 import ./coverage { Length }
 import ./degrees { ticks_per_degree }
 import ./record { Heading, Record }
-import ./stress { Gauge, Period, Tally }
+import ./stamps
+import ./stress { Day, Gauge, Period, Tally }
 
 // `interval` replaces each sensor's usual one.
 pub data Query { period: Period, gauge: Gauge, interval: Length? }
@@ -25,6 +26,29 @@ pub fn totals(record: Record, query: Query) -> Text? {
   if has_time { writer.take_text() } else { none }
 }
 
+// Returns none if no sensor has any covered time.
+pub fn daily(record: Record, query: Query) -> Text? {
+  style = record.heading.time_style
+  var sensors = List<(Text, List<Day>)>(), numbers = Set<Int>()
+  for column in shallowest_first(record.heading) {
+    covers = coverage.covers(record, column, query.interval)
+    days = stress.by_day(covers, query.period, style.offset(), query.gauge)
+    for day in days { numbers.add(day.number) }
+    sensors.push((record.heading.sensors[column].name, days))
+  }
+
+  if numbers.is_empty() { return none }
+
+  var writer = csv.Writer.for_programs(',', line_ending: :lf)
+  writer.write_row(["day"] + titles + ["degree_weeks"])
+  for number in numbers.keys().sorted() {
+    date = stamps.day_text(number, style)
+    for (name, days) in sensors { writer.write_row([date, name] + daily_cells(days, number)) }
+  }
+
+  writer.take_text()
+}
+
 fn shallowest_first(heading: Heading) -> List<Int> {
   List
     .filled_by(heading.sensors.size, column => column)
@@ -34,6 +58,7 @@ fn shallowest_first(heading: Heading) -> List<Int> {
 // These are in a Tally's units.
 const hour = 3_600_000_000
 const degree_hour = ticks_per_degree * hour
+const degree_week = 168 * degree_hour
 
 // The cells after a sensor's name. With no covered time, zeros would pass for cool water.
 fn cells(total: Tally) -> List<Text> {
@@ -49,6 +74,15 @@ fn cells(total: Tally) -> List<Text> {
     "{figure(total.least, degree_hour, :floor)}",
     "{figure(total.most, degree_hour, :ceiling)}",
   ]
+}
+
+fn daily_cells(days: [Day], number: Int) -> List<Text> {
+  so_far = days[..days.partition_point(day => day.number <= number)]
+  if so_far.last() is some(today) and today.number == number {
+    cells(today.total) + ["{figure(stress.recent_heat(so_far), degree_week, :half_up)}"]
+  } else {
+    cells(Tally {}) + [""]
+  }
 }
 
 type Figure = Decimal(4)

@@ -56,6 +56,7 @@ data Heating {
   out: cli.File?,              // where to save it, in place of standard output
   from: Text?,                 // the instant to count from
   to: Text?,                   // the instant to count up to
+  daily: Bool,                 // give each day its own rows, and add degree-weeks
   base: BaseDegrees?,          // where degree-hours are measured from, in place of the threshold
   interval: IntervalSeconds?,  // the usual time between readings, in place of each sensor's median
   force: Bool,                 // replace an output file that has something in it
@@ -213,7 +214,13 @@ fn report_heat(file: cli.FileOrDash, heating: Heating) fails Failure {
     interval: heating.interval.map(seconds => seconds.units),
   }
 
-  report = heat.totals(contents.record, query)
+  tabulated = if heating.daily {
+    heat.daily(contents.record, query)
+  } else {
+    heat.totals(contents.record, query)
+  }
+
+  report = tabulated
     else fail Failure { blame: :bad_input, message: "there is no covered time to report" }
   emit(output, add => add(report))
 }

@@ -614,6 +614,7 @@ test "heat writes nothing if no time is covered, or if it fails as a chart would
     no_time = refused(1, "there is no covered time to report")
     for period in ["--to 0", "--from 120", "--from 30 --to 30", "--from 40 --to 20"] {
       expect run_command("heat reef -o out {period}") == no_time
+      expect run_command("heat reef -o out {period} --daily") == no_time
     }
 
     expect run_command("heat reef -o out --to noon")
@@ -652,5 +653,66 @@ test "the longest interval and the widest degrees overflow nothing" with scenari
       heat_titles,
       "1,2649705988.0149,2649705988.0149,1,2649705988.0149,529941197602.9875,528616344608.9800,927397095805.2283",
     ])
+  })
+}
+
+const daily_titles = "day,{heat_titles},degree_weeks"
+
+test "--daily cuts a spell at the midnight of the table's own zone" with scenarios {
+  with_archive(night, "0.04", "29.47", () => {
+    expect run_command("heat reef --daily --base 28.47") == printed([
+      daily_titles,
+      "2026-03-01,2m,2.5000,2.5000,1,2.5000,3.8250,3.7350,3.9250,0.0228",
+      "2026-03-01,5m,0.0000,,,,,,,",
+      "2026-03-01,9m,2.0000,1.0000,1,1.0000,1.2300,1.1900,1.2700,0.0073",
+      "2026-03-02,2m,3.5000,2.5000,3,1.0000,4.8250,4.7250,4.9250,0.0515",
+      "2026-03-02,5m,0.0000,,,,,,,",
+      "2026-03-02,9m,3.0000,1.0000,1,1.0000,1.4300,1.3900,1.4700,0.0158",
+    ])
+  })
+}
+
+test "degree-weeks reach back 83 calendar days, and days with no covered time have no rows"
+    with scenarios {
+  with_archive(shuffled, "0", "29", () => {
+    expect run_command("heat reef --daily") == printed([
+      daily_titles,
+      "0,3m,0.8500,0.5167,1,0.5167,0.6833,0.6833,0.6834,0.0041",
+      "0,3,0.0000,,,,,,,",
+      "83,3m,0.1667,0.1667,1,0.1667,0.1667,0.1666,0.1667,0.0051",
+      "83,3,0.0000,,,,,,,",
+      "84,3m,0.1667,0.1667,1,0.1667,0.1667,0.1666,0.1667,0.0020",
+      "84,3,0.0000,,,,,,,",
+    ])
+  })
+}
+
+test "one reading can cover many days, and its degree-weeks stop growing after 84" with scenarios {
+  with_archive("t,1\n-43200,30\n", "0", "29", () => {
+    lines = run_command("heat reef --daily --interval 8640000").stdout.lines()
+    expect lines.size == 102
+    expect lines[1] == "-1,1,12.0000,12.0000,1,12.0000,12.0000,12.0000,12.0000,0.0714"
+    expect lines[84].ends_with(",11.9286")
+      and lines[85..101].all(line => line.ends_with(",12.0000"))
+
+    // The interval is cut before it's divided into days.
+    expect run_command("heat reef --daily --interval 9223372036854 --from 864000 --to 950400")
+      == printed([daily_titles, "10,1,24.0000,24.0000,1,24.0000,24.0000,24.0000,24.0000,0.1429"])
+  })
+}
+
+test "days keep the first row's zone, even at the calendar's ends" with scenarios {
+  rows =
+    "2026-03-01T23:00-03:30,30\n2026-03-02T03:00Z,30\n0000-01-01T00:00Z,30\n9999-12-31T23:59Z,30\n"
+  with_archive("t,1\n{rows}", "0", "29", () => {
+    lines = run_command("heat reef --daily --interval 14400").stdout.lines()[1..]
+    expect lines.map(line => line.split(',').list()[..3].join(" ")) == [
+      "-0001-12-31 1 3.5000",
+      "0000-01-01 1 0.5000",
+      "2026-03-01 1 1.0000",
+      "2026-03-02 1 3.5000",
+      "9999-12-31 1 3.5167",
+      "10000-01-01 1 0.4833",
+    ]
   })
 }

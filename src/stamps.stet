@@ -51,6 +51,11 @@ pub fn Style.is_comparable(self, other: Style) -> Bool {
   }
 }
 
+// How many microseconds the style's clock is ahead of a Stamp.
+pub fn Style.offset(self) -> Int {
+  if self is :calendar(_, some(minutes)) { minutes * 60_000_000 } else { 0 }
+}
+
 pub fn text(stamp: Stamp, style: Style) -> Text {
   :calendar(has_space, zone) =
     style else return Seconds.units(stamp).text().without_trailing_zeros()
@@ -58,4 +63,18 @@ pub fn text(stamp: Stamp, style: Style) -> Text {
   zoned = time.Timestamp.of(moment).format_with_offset(zone else 0)
   clock = if zone is none { zoned.trim_suffix("Z") } else { zoned[..] }
   if has_space { clock.replace("T", " ") } else { clock }
+}
+
+// The calendar repeats every 400 years.
+const days_per_cycle = 146_097
+
+// Writes a day that's counted from the one that holds 0 on the style's clock. Covered time can run
+// past the years that a Date holds.
+pub fn day_text(day: Int, style: Style) -> Text {
+  if style is :seconds { return "{day}" }
+
+  date = time.Date.from_day_number(time.DayNumber(day.floor_mod(days_per_cycle)))
+  year = date.year + 400 * day.floor_div(days_per_cycle)
+  sign = if year < 0 { "-" } else { "" }
+  "{sign}{year.abs().zero_pad(4)}-{date.month.zero_pad(2)}-{date.day.zero_pad(2)}"
 }

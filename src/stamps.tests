@@ -41,3 +41,13 @@ test "a time is the moment that it names" {
 test "any time reads back the same" (stamp: Stamp, style: Style) {
   expect parse(text(stamp, style))?.0 == stamp
 }
+
+test "a day is written as its date" (day: time.DayNumber) {
+  expect day_text(day, :calendar(false, none)) == "{time.Date.from_day_number(day)}"
+}
+
+test "a day beyond the years 0 to 9999 has a date too, and a day of seconds is a number" {
+  expect day_text(2_932_897, :calendar(false, 600)) == "10000-01-01"
+  expect day_text(-719_529, :calendar(true, none)) == "-0001-12-31"
+  expect day_text(-3, :seconds) == "-3"
+}

@@ -64,3 +64,39 @@ pub fn tally(covers: [Cover], period: Period, gauge: Gauge) -> Tally {
 
   total
 }
+
+const day_length = 86_400_000_000
+
+// Day 0 is the one that holds 0 on the record's own clock.
+pub data Day { number: Int, total: Tally }
+
+// Returns each day that has covered time, earliest first. `offset` is how far that clock is ahead.
+pub fn by_day(covers: [Cover], period: Period, offset: Int, gauge: Gauge) -> List<Day> {
+  var days = List<Day>(), rest = period
+  for first, cover in covers {
+    while rest.overlap(cover) > 0 {
+      number = Int((max(i128(cover.start), rest.from) + offset).floor_div(day_length))
+      today = Period { from: rest.from, to: min(i128(number + 1) * day_length - offset, rest.to) }
+      end = first + covers[first..].partition_point(later => later.start < today.to)
+      days.push(Day { number, total: tally(covers[first..end], today, gauge) })
+      rest.from = today.to
+    }
+  }
+
+  days
+}
+
+const twelve_weeks = 84
+
+// The heat of the last of the days, and of those in the 83 calendar days before it.
+pub fn recent_heat(days: [Day]) -> i128 {
+  require days.size > 0
+
+  today = days[days.size - 1].number
+  var heat = i128(0)
+  for day in days.last_items(twelve_weeks) {
+    if today - day.number < twelve_weeks { heat += day.total.heat }
+  }
+
+  heat
+}
