@@ -30,3 +30,13 @@ python3 -c 'import xml.etree.ElementTree as tree; tree.parse("year.svg")'
 awk -F, 'NR > 1 { for (i = 2; i <= NF; i++) if ($i != "" && $i > 30.3) hot[NR - 2] = 1 }
   END { for (minute = 0; minute < 52 * 10080; minute++) if ((minute % 10080) in hot)
     print "M" (90 + int(minute * 1079 / (52 * 10080 - 1) + 0.5)) }' week.csv | uniq | cmp - marks
+
+# Each reading covers one minute, so a sensor has the original's hot minutes, and bounds that hold
+# its degree-hours.
+"$PROGRAM" heat year.reef --base 29.3 -o totals.csv
+awk -F, 'FNR == 1 { next }
+  NR == FNR { for (i = 2; i <= NF; i++) if ($i != "") { all[i]++; if ($i > 30.3) { hot[i]++; heat[i] += $i - 29.3 } }; next }
+  $2 != sprintf("%.4f", all[FNR] * 52 / 60) || $3 != sprintf("%.4f", hot[FNR] * 52 / 60) { exit 1 }
+  heat[FNR] * 52 / 60 < $7 || heat[FNR] * 52 / 60 > $8 { exit 1 }
+  END { if (FNR != 49 || !hot[2]) exit 1 }' week.csv totals.csv
+test "$("$PROGRAM" heat year.reef --daily | wc -l)" = $((1 + 364 * 48))
