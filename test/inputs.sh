@@ -53,8 +53,8 @@ sed '1s/^time/REEF/' table > lookalike
 check table pack --tolerance 0.5 --threshold 29
 check lookalike pack --tolerance 0.5 --threshold 29
 check archive unpack
-check archive chart
 check archive heat
+check archive chart
 
 # A device, a pipe and an empty file need no --force, even if they're written in place.
 "$PROGRAM" chart archive -o /dev/null
