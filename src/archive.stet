@@ -168,7 +168,7 @@ fn Header.coder(self) -> Coder {
   Coder.new(Quantizer.new(@limits, @heading.places), @span, @heading.sensors)
 }
 
-spec fn is_faithful_copy(restored: Record, original: Record, limits: Limits) -> Bool {
+pub spec fn is_faithful_copy(restored: Record, original: Record, limits: Limits) -> Bool {
   restored.heading == original.heading
     and restored.times == original.times
     and restored.readings.size == original.readings.size

@@ -1,10 +1,11 @@
 // Reports each sensor's heat stress as CSV.
 import csv
-import ./coverage { Length }
+import ./archive { is_faithful_copy }
+import ./coverage { Cover, Length, are_covers_of }
 import ./degrees { ticks_per_degree }
 import ./record { Heading, Record }
 import ./stamps
-import ./stress { Day, Gauge, Period, Tally }
+import ./stress { Day, Gauge, Period, Tally, figures_of }
 
 // `interval` replaces each sensor's usual one.
 pub data Query { period: Period, gauge: Gauge, interval: Length? }
@@ -89,6 +90,37 @@ type Figure = Decimal(4)
 
 fn figure(amount: i128, unit: i128, rounding: Round) -> Figure {
   require unit >= 1
+  claim {
+    excess = result.units * unit - amount * 10_000
+    match rounding {
+      :floor => -unit < excess <= 0
+      :ceiling => 0 <= excess < unit
+      :half_up => amount < 0 or -unit < 2 * excess <= unit
+      else => true
+    }
+  }
 
   Figure.units(Int((amount * 10_000).div_round(unit, rounding) else never))
+}
+
+// Whatever the tolerance, a sensor's figures over any period stand for those of the original table.
+pub proof fn figures_stand_for_the_original(
+  restored: Record,
+  original: Record,
+  column: Int,
+  query: Query,
+  restored_covers: [Cover],
+  original_covers: [Cover],
+) {
+  require is_faithful_copy(restored, original, query.gauge.limits)
+  require are_covers_of(restored_covers, restored, column, query.interval)
+  require are_covers_of(original_covers, original, column, query.interval)
+  claim figures_of(restored_covers, query.period, query.gauge)
+    .stand_for(figures_of(original_covers, query.period, query.gauge))
+
+  coverage.packing_keeps_covers(
+    restored, original, query.gauge.limits, column, query.interval, restored_covers,
+    original_covers,
+  )
+  stress.tolerance_is_harmless(restored_covers, original_covers, query.period, query.gauge)
 }

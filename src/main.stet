@@ -226,6 +226,11 @@ fn report_heat(file: cli.FileOrDash, heating: Heating) fails Failure {
 }
 
 fn read_gauge(stored: Limits, option: BaseDegrees?) -> Gauge fails Failure {
+  // An archive that keeps its own limits keeps these too.
+  claim if succeeds {
+    result.limits.threshold == stored.threshold and result.limits.tolerance >= stored.tolerance
+  }
+
   base = option.map(given => given.units * 10) else stored.threshold
   if base > stored.threshold {
     fail Failure {

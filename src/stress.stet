@@ -37,9 +37,14 @@ pub data Tally {
 
 // `covers` are in time order.
 pub fn tally(covers: [Cover], period: Period, gauge: Gauge) -> Tally {
+  claim result.figures() == figures_of(covers, period, gauge)
+
   Limits { tolerance, threshold } = gauge.limits
   var total = Tally {}, spell = i128(0)
   for at, cover in covers {
+    invariant total.figures() == figures_of(covers[..at], period, gauge)
+    invariant spell == last_spell(covers[..at], period, gauge)
+
     time = period.overlap(cover)
     total.covered += time
     if time == 0 or cover.reading <= threshold {
@@ -99,4 +104,117 @@ pub fn recent_heat(days: [Day]) -> i128 {
   }
 
   heat
+}
+
+// The rest says what the figures mean, for claims.
+
+pub spec data Figures {
+  covered: Int,
+  hot: Int,
+  spells: Int,
+  longest: Int,
+  heat: Int,
+  least: Int,
+  most: Int,
+}
+
+pub spec fn Tally.figures(self) -> Figures {
+  Figures {
+    covered: @covered,
+    hot: @hot,
+    spells: @spells,
+    longest: @longest,
+    heat: @heat,
+    least: @least,
+    most: @most,
+  }
+}
+
+pub spec fn figures_of(covers: [Cover], period: Period, gauge: Gauge) -> Figures {
+  (tolerance, threshold) = (gauge.limits.tolerance, gauge.limits.threshold)
+  Figures {
+    covered: covers.sum(cover => time_in(cover, period)),
+    hot: covers.sum(cover => hot_time(cover, period, gauge)),
+    spells: spell_count(covers, period, gauge),
+    longest: longest_spell(covers, period, gauge),
+    heat: covers.sum(cover => heat_at(cover.reading, cover, period, gauge)),
+    least: covers.sum(
+      cover => heat_at(max(cover.reading - tolerance, threshold), cover, period, gauge)
+    ),
+    most: covers.sum(cover => heat_at(cover.reading + tolerance, cover, period, gauge)),
+  }
+}
+
+spec fn time_in(cover: Cover, period: Period) -> Int {
+  max(min(cover.start + cover.length, period.to) - max(cover.start, period.from), 0)
+}
+
+spec fn hot_time(cover: Cover, period: Period, gauge: Gauge) -> Int {
+  if cover.reading > gauge.limits.threshold { time_in(cover, period) } else { 0 }
+}
+
+spec fn heat_at(temperature: Int, cover: Cover, period: Period, gauge: Gauge) -> Int {
+  hot_time(cover, period, gauge) * (temperature - gauge.base)
+}
+
+// How long the spell has lasted by the end of the last cover.
+spec fn last_spell(covers: [Cover], period: Period, gauge: Gauge) -> Int {
+  claim result >= 0
+
+  last = covers.last() else return 0
+  before = covers[..covers.size - 1]
+  time = hot_time(last, period, gauge)
+  if time > 0
+      and before.last() is some(previous)
+      and previous.start + previous.length == last.start {
+    last_spell(before, period, gauge) + time
+  } else {
+    time
+  }
+}
+
+// A spell begins in a cover that holds all of it so far.
+spec fn spell_count(covers: [Cover], period: Period, gauge: Gauge) -> Int {
+  last = covers.last() else return 0
+  begins = 0 < hot_time(last, period, gauge) == last_spell(covers, period, gauge)
+  spell_count(covers[..covers.size - 1], period, gauge) + Int(begins)
+}
+
+spec fn longest_spell(covers: [Cover], period: Period, gauge: Gauge) -> Int {
+  claim result >= 0
+
+  if covers.is_empty() { return 0 }
+  max(longest_spell(covers[..covers.size - 1], period, gauge), last_spell(covers, period, gauge))
+}
+
+// What the user relies on, when these come from the archive and `original` from the table.
+pub spec fn Figures.stand_for(self, original: Figures) -> Bool {
+  @covered == original.covered
+    and @hot == original.hot
+    and @spells == original.spells
+    and @longest == original.longest
+    and @least <= original.heat <= @most
+}
+
+pub proof fn tolerance_is_harmless(
+  restored: [Cover],
+  original: [Cover],
+  period: Period,
+  gauge: Gauge,
+) {
+  require coverage.are_faithful(restored, original, gauge.limits)
+  claim figures_of(restored, period, gauge).stand_for(figures_of(original, period, gauge))
+  claim last_spell(restored, period, gauge) == last_spell(original, period, gauge)
+  decreases restored.size
+
+  if restored.size > 0 {
+    last = restored.size - 1
+    (copied, cover) = (restored[last], original[last])
+    (tolerance, threshold) = (gauge.limits.tolerance, gauge.limits.threshold)
+    prove hot_time(copied, period, gauge) == hot_time(cover, period, gauge)
+    prove heat_at(max(copied.reading - tolerance, threshold), copied, period, gauge)
+      <= heat_at(cover.reading, cover, period, gauge)
+      <= heat_at(copied.reading + tolerance, copied, period, gauge)
+    tolerance_is_harmless(restored[..last], original[..last], period, gauge)
+  }
 }
