@@ -73,17 +73,32 @@ pub fn tally(covers: [Cover], period: Period, gauge: Gauge) -> Tally {
 const day_length = 86_400_000_000
 
 // Day 0 is the one that holds 0 on the record's own clock.
-pub data Day { number: Int, total: Tally }
+pub data Day { number: Int, period: Period, total: Tally }
 
 // Returns each day that has covered time, earliest first. `offset` is how far that clock is ahead.
 pub fn by_day(covers: [Cover], period: Period, offset: Int, gauge: Gauge) -> List<Day> {
+  proved require every later in 0..covers.size {
+    every at in 0..later { covers[at].start < covers[later].start }
+  }
+
+  claim are_days_of(result, covers, period, offset, gauge)
+
   var days = List<Day>(), rest = period
   for first, cover in covers {
+    invariant are_days_of(days, covers, period, offset, gauge) and is_rest_of(rest, period, offset)
+    invariant every at in 0..first { time_in(covers[at], rest) == 0 }
+
     while rest.overlap(cover) > 0 {
+      invariant are_days_of(days, covers, period, offset, gauge)
+        and is_rest_of(rest, period, offset)
+      invariant every at in 0..first { time_in(covers[at], rest) == 0 }
+
       number = Int((max(i128(cover.start), rest.from) + offset).floor_div(day_length))
-      today = Period { from: rest.from, to: min(i128(number + 1) * day_length - offset, rest.to) }
+      midnight = i128(number) * day_length - offset
+      today = Period { from: max(midnight, period.from), to: min(midnight + day_length, period.to) }
       end = first + covers[first..].partition_point(later => later.start < today.to)
-      days.push(Day { number, total: tally(covers[first..end], today, gauge) })
+      proof others_add_nothing(covers, first, end, today, gauge)
+      days.push(Day { number, period: today, total: tally(covers[first..end], today, gauge) })
       rest.from = today.to
     }
   }
@@ -185,6 +200,46 @@ spec fn longest_spell(covers: [Cover], period: Period, gauge: Gauge) -> Int {
 
   if covers.is_empty() { return 0 }
   max(longest_spell(covers[..covers.size - 1], period, gauge), last_spell(covers, period, gauge))
+}
+
+// Each has the figures of all the covers, over the part of its day that's in the period.
+spec fn are_days_of(
+  days: [Day],
+  covers: [Cover],
+  period: Period,
+  offset: Int,
+  gauge: Gauge,
+) -> Bool {
+  every day in days {
+    day.period.from == max(day.number * 86_400_000_000 - offset, period.from)
+      and day.period.to == min((day.number + 1) * 86_400_000_000 - offset, period.to)
+      and day.total.figures() == figures_of(covers, day.period, gauge)
+  }
+}
+
+// It's all of the period, or what's left of it after a midnight, or none of it.
+spec fn is_rest_of(rest: Period, period: Period, offset: Int) -> Bool {
+  rest.to == period.to
+    and rest.from >= period.from
+    and (rest.from == period.from
+      or rest.from == period.to
+      or (rest.from + offset) % day_length == 0)
+}
+
+proof fn others_add_nothing(covers: [Cover], first: Int, end: Int, period: Period, gauge: Gauge) {
+  require 0 <= first <= end <= covers.size
+  require every at, cover in covers { first <= at < end or time_in(cover, period) == 0 }
+  claim figures_of(covers, period, gauge) == figures_of(covers[first..end], period, gauge)
+  claim if end == covers.size {
+    last_spell(covers, period, gauge) == last_spell(covers[first..end], period, gauge)
+  }
+
+  decreases covers.size
+
+  if covers.size > 0 {
+    last = covers.size - 1
+    others_add_nothing(covers[..last], min(first, last), min(end, last), period, gauge)
+  }
 }
 
 // What the user relies on, when these come from the archive and `original` from the table.
