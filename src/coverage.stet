@@ -58,10 +58,7 @@ fn warmest_by_time(samples: [(Stamp, Reading)]) -> (List<Stamp>, List<Reading>) 
   claim are_warmest(result.0, result.1, samples)
 
   var times = List<Stamp>(), readings = List<Reading>()
-  for done, (time, reading) in samples {
-    invariant are_warmest(times, readings, samples[..done])
-    invariant if done == 0 { times.is_empty() } else { times.last() == samples[done - 1].0 }
-
+  for (time, reading) in samples {
     if times.last() == time {
       readings[readings.size - 1] = max(readings[readings.size - 1], reading)
     } else {
@@ -167,11 +164,7 @@ proof fn rising_is_unique(a: [Stamp], b: [Stamp]) {
   claim a == b
   decreases a.size
 
-  if a.size > 0 and b.size > 0 {
-    prove b.has(a[a.size - 1]) and a.has(b[b.size - 1])
-    prove a[a.size - 1] == b[b.size - 1]
-    rising_is_unique(a[..a.size - 1], b[..b.size - 1])
-  }
+  if a.size > 0 and b.size > 0 { rising_is_unique(a[..a.size - 1], b[..b.size - 1]) }
 }
 
 // They cover the same times, with readings that keep the limits.

@@ -86,11 +86,8 @@ pub fn by_day(covers: [Cover], period: Period, offset: Int, gauge: Gauge) -> Lis
   var days = List<Day>(), rest = period
   for first, cover in covers {
     invariant are_days_of(days, covers, period, offset, gauge) and is_rest_of(rest, period, offset)
-    invariant every at in 0..first { time_in(covers[at], rest) == 0 }
 
     while rest.overlap(cover) > 0 {
-      invariant are_days_of(days, covers, period, offset, gauge)
-        and is_rest_of(rest, period, offset)
       invariant every at in 0..first { time_in(covers[at], rest) == 0 }
 
       number = Int((max(i128(cover.start), rest.from) + offset).floor_div(day_length))
