@@ -1,7 +1,7 @@
 # Notes
 
 ## Open questions
-- **Should a sensor show its `degree_weeks` on a day when it has no covered time?** It doesn't. That's one of its "later cells", so it's empty even if the 83 days before had heat. That heat still counts on the next day that the sensor covers.
+- **Should `pack` refuse a table that can't keep rules 1 and 2 with `--places`?** It does, with exit code 1, since the only other ways are to break one of those or rule 13. So 29.003 with `--places 2 --threshold 29` needs a tolerance of 0.007, to come back as 29.01. A reading that equals a threshold of 29.005 is refused at any tolerance.
 
 ## Rules that must always hold
 1. Every reading comes back within the tolerance that I chose.
@@ -16,13 +16,17 @@
 10. Every reading above my threshold, in the times that I chart, has a mark in its column, and every mark has such a reading.
 11. Whatever the tolerance, the hours, hot hours, spells and longest spell are those of my original table.
 12. My original table's degree-hours are never below `least` or above `most`.
+13. An archive that was packed with `--places N` never restores a reading with more than N decimal places.
+14. Without `--places`, `pack` saves the same archive as before.
 
 ## Other rules
 - A reading that equals the threshold is on neither side. It comes back exactly, and no other reading comes back equal to the threshold. So a count of hot readings is unchanged whether it uses > or >=.
 - A failed sensor is one whose cell is empty, NA, NaN or a code that the user names. The coder doesn't guess that a sensor has failed, so a stuck or drifting one is kept like any other, and so are readings taken on deck.
 - A trial looks over one block, which is 512 moments, so a profile that would only pay for itself in later blocks isn't stored. A tie keeps the old profile, and the first profile has to win a trial too, so a very short record may have none.
 - A reading is from -50 to 150 degrees. Any other number is refused unless `--missing` names it, so that a logger's -999 is never taken for water.
-- Readings come back with as many decimal places as the longest had, up to 7. If any had more, its rounding counts toward the tolerance, and a tolerance of 0 is refused.
+- Readings come back with as many decimal places as the longest had, up to `--places`, which is from 0 to 7, and is 7 if it isn't given. Zeros at a reading's end count as places, and a missing cell has none. If no reading has more, the option doesn't change the archive. Zero never has a minus sign.
+- Rounding counts toward the tolerance, and `info` and `heat` go by the whole tolerance that was asked for. `--places` refuses a table only if some reading has no number with that many places within the tolerance and on its side of the threshold. The message names a reading that equals the threshold, or else the one that has to move furthest and the least tolerance that will do.
+- `--places` is only for readings. Times, headings, the limits and `heat`'s figures keep their digits, and a `--missing` code is matched before any rounding.
 - The tolerance and the threshold have no defaults, and at most 6 decimal places.
 - A `--missing` code that's a number matches however the cell pads it, so 85 also names +085.00. Any other code has to match exactly, apart from the spaces and quotes around it. Each `--missing` names one code, so one with a comma is refused.
 - A missing reading comes back as an empty cell, whatever marked it.
@@ -46,4 +50,5 @@
 - Degree-hours are over hot time only, and are measured from the threshold or from `--base`, which is from -50 up to the threshold, with up to 6 decimal places. `least` lowers each hot reading by the tolerance that `info` gives, but not below the threshold, and `most` raises it by that.
 - Each of `heat`'s figures but `spells` has four decimal places, and is rounded once from its exact value: `least` down, `most` up, and the others to the nearest, with halves up.
 - `--daily` has rows for each day on which any sensor has covered time. Covered time is cut at midnight, so a spell across it counts in both days. `degree_weeks` is the exact degree-hours of that day and the 83 calendar days before it, from `--from` to `--to`, divided by 168.
+- On a day when a sensor has no covered time, its `degree_weeks` is empty, even if the 83 days before had heat. That heat still counts on the next day that the sensor covers.
 - Days run from midnight in the first row's zone. Where times are seconds, a day is the seconds divided by 86400, rounded down. A day beyond the years 0 to 9999 keeps that zone, and is written like `10000-01-01` or `-0001-12-31`.
