@@ -3,23 +3,35 @@
 //   4 bytes   "REEF"
 //   1 byte    the format's version
 //   a Header, after its size as a varint
+//   4 bytes   only in version 2: the ticks of tolerance that rounding used up, lowest byte first
 //   the blocks, each after its size as a varint. All but the last have `block_size` moments
 //   4 bytes   the CRC-32 of all that's before, lowest byte first
 import bytes { Bytes }
 import crc
 import cursor
 import ./block { Coder, Moments, Movement }
-import ./correction { Limits, Quantizer, is_faithful }
-import ./degrees { Reading }
+import ./correction { Limits, Quantizer, Tolerance, is_faithful }
+import ./degrees { Places, Reading }
 import ./profile { Span }
 import ./record { Depth, Heading, Record }
+import ./rounding { Obstacle }
 
 const magic = "REEF"
-const version = 1
 const checksum_size = 4
 
-// How an archive begins. A table may begin with the magic, but not with the version after it.
-pub const signature = concat([magic, [u8(version)]])
+// An archive is in the first version unless some reading was rounded.
+const first_version = 1
+const rounded_version = 2
+
+pub const signature_size = magic.size + 1
+
+// Whether a file begins as an archive does. A table may begin with the magic, but not with a
+// version after it.
+pub fn has_signature(start: [u8]) -> Bool {
+  start.starts_with(magic)
+    and start.get(magic.size) is some(version)
+    and first_version <= version <= rounded_version
+}
 
 pub type BlockSize = Size where it >= 1
 pub const usual_block_size = 512
@@ -45,17 +57,35 @@ pub table Refusal | message: Str {
 // The archive didn't restore the record, which only a bug in the coder can cause.
 pub data FailedCheck {}
 
-// Returns an archive, which it has read back and compared with the record.
-pub fn pack(record: Record, limits: Limits, block_size: BlockSize) -> List<u8> fails FailedCheck {
+// Returns an archive, which it has read back and compared with the record, as that was before any
+// rounding to `max_places`.
+pub fn pack(
+  record: Record,
+  limits: Limits,
+  block_size: BlockSize,
+  max_places: Places = degrees.max_places,
+) -> List<u8> fails FailedCheck | Obstacle {
   claim if succeeds { is_faithful_copy(unpack(result).record, record, limits) }
+  claim if succeeds {
+    unpack(result).record.heading.places == min(record.heading.places, max_places)
+  }
 
-  packed = encode(record, limits, block_size)
+  places = min(record.heading.places, max_places)
+  packed = if places < record.heading.places {
+    rounded = rounding.round(record, limits, places)
+    encode(rounded.record, limits, rounded.margin, block_size)
+  } else {
+    encode(record, limits, 0, block_size)
+  }
+
   contents = unpack(packed) catch _ { fail FailedCheck {} }
+  if contents.record.heading.places != places { fail FailedCheck {} }
   if not matches(contents.record, record, limits) { fail FailedCheck {} }
   packed
 }
 
-fn encode(record: Record, limits: Limits, block_size: BlockSize) -> List<u8> {
+// `margin` is how much of the tolerance has been used up by rounding the record.
+fn encode(record: Record, limits: Limits, margin: Tolerance, block_size: BlockSize) -> List<u8> {
   header = Header {
     heading: record.heading,
     limits,
@@ -64,10 +94,12 @@ fn encode(record: Record, limits: Limits, block_size: BlockSize) -> List<u8> {
     block_size,
   }
 
-  var out = copy signature
+  var out = copy magic.bytes
+  out.push(if margin > 0 { rounded_version } else { first_version })
   cursor.put_length_prefixed(edit out, bytes.encode(header))
+  if margin > 0 { out.put_le32(u32(margin)) }
 
-  var coder = header.coder()
+  var coder = header.coder(margin)
   for start in 0..record.times.size by block_size {
     end = min(start + block_size, record.times.size)
     best = coder.best_trial(Moments {
@@ -134,23 +166,25 @@ pub fn unpack(packed: [u8]) -> Contents fails Refusal {
   claim never panics
 
   if not packed.starts_with(magic) { fail :not_an_archive }
-  if packed.size < magic.size + 1 + checksum_size { fail :damaged }
+  if packed.size < signature_size + checksum_size { fail :damaged }
 
   end = packed.size - checksum_size
   if packed.load_le32(end) != crc.crc32(0, packed[..end]) { fail :damaged }
-  if packed[magic.size] != version { fail :unknown_version }
-  decode(packed[magic.size + 1..end]) catch _ { fail :damaged }
+  if not has_signature(packed) { fail :unknown_version }
+  decode(packed[signature_size..end], packed[magic.size]) catch _ { fail :damaged }
 }
 
-fn decode(body: [u8]) -> Contents {
+fn decode(body: [u8], version: u8) -> Contents {
   claim if succeeds { result.record.is_well_formed() }
 
   var input = cursor.new(body)
   header = bytes.try_decode<Header>(input.length_prefixed()) else fail Refusal.damaged
+  margin = if version == rounded_version { Int(input.le32()) } else { 0 }
+  if margin > header.limits.tolerance { fail Refusal.damaged }
 
   // The record grows as it's decoded, so a false count can't reserve memory.
   var record = Record { heading: header.heading, times: [], readings: [] }
-  var coder = header.coder(), movement = Movement {}
+  var coder = header.coder(margin), movement = Movement {}
   for start in 0..header.moment_count by header.block_size {
     invariant record.heading == header.heading
       and record.is_well_formed()
@@ -164,12 +198,17 @@ fn decode(body: [u8]) -> Contents {
   Contents { header, record, movement }
 }
 
-fn Header.coder(self) -> Coder {
-  Coder.new(Quantizer.new(@limits, @heading.places), @span, @heading.sensors)
+// The coder has what's left of the tolerance after rounding.
+fn Header.coder(self, margin: Tolerance) -> Coder {
+  require margin <= @limits.tolerance
+
+  limits = Limits { ..@limits, tolerance: @limits.tolerance - margin }
+  Coder.new(Quantizer.new(limits, @heading.places), @span, @heading.sensors)
 }
 
+// The copy may be written with another number of places.
 pub spec fn is_faithful_copy(restored: Record, original: Record, limits: Limits) -> Bool {
-  restored.heading == original.heading
+  restored.heading == Heading { ..original.heading, places: restored.heading.places }
     and restored.times == original.times
     and restored.readings.size == original.readings.size
     and every at in 0..original.readings.size {
@@ -184,7 +223,8 @@ pub spec fn is_faithful_copy(restored: Record, original: Record, limits: Limits)
 fn matches(restored: Record, original: Record, limits: Limits) -> Bool {
   claim result == is_faithful_copy(restored, original, limits)
 
-  if restored.heading != original.heading or restored.times != original.times { return false }
+  heading = Heading { ..original.heading, places: restored.heading.places }
+  if restored.heading != heading or restored.times != original.times { return false }
   if restored.readings.size != original.readings.size { return false }
   for at, cell in original.readings {
     if not cell_matches(restored.readings[at], cell, limits) { return false }

@@ -1,4 +1,3 @@
-import ./degrees { Places }
 import ./moorings { layered, swell, usual_limits }
 import ./range_coder
 import ./record { Sensor }
@@ -6,13 +5,21 @@ import ./sheet
 import ./stamps { Stamp }
 
 // This states the rules again, and shares nothing with the check in `pack`.
-fn expect_round_trip(record: Record, limits: Limits, block_size: BlockSize) {
-  restored = unpack(pack(record, limits, block_size)).record
-  expect restored.heading == record.heading and restored.times == record.times
+fn expect_round_trip(
+  record: Record,
+  limits: Limits,
+  block_size: BlockSize,
+  max_places: Places = 7,
+) {
+  Contents { header, record: restored, .. } = unpack(pack(record, limits, block_size, max_places))
+  places = min(record.heading.places, max_places)
+  expect restored.heading == Heading { ..record.heading, places } and restored.times == record.times
+  expect header.limits == limits
   expect restored.readings.map(cell => cell is none) == record.readings.map(cell => cell is none)
   for at, cell in record.readings {
     was = Int(cell else continue)
     now = Int(restored.readings[at] else continue)
+    expect now % 10.pow(7 - places) == 0
     expect was - limits.tolerance <= now <= was + limits.tolerance
     expect (now > limits.threshold) == (was > limits.threshold)
     expect (now >= limits.threshold) == (was >= limits.threshold)
@@ -46,6 +53,19 @@ test "waves that cross the threshold come back within their limits" {
   expect_round_trip(moorings.wavy(each(1, 20), 150), Limits { tolerance, threshold }, 64)
 }
 
+test "rounded waves come back within their limits, with any tolerance to spare" {
+  record = moorings.wavy(20, 150)
+  (places, tolerance) =
+    each((2, 90_000), (2, 100_000), (2, 190_000), (2, 200_000), (1, 1_490_000), (0, 35_000_000))
+  threshold = each(270_000_000, 260_005_000)
+  expect_round_trip(record, Limits { tolerance, threshold }, 64, places)
+}
+
+test "a record that has no more places than are allowed gets the same archive" {
+  record = moorings.wavy(6, 24)
+  expect pack(record, usual_limits, 8, each(3..8)) == pack(record, usual_limits, 8)
+}
+
 test "a record with no moments, or no working sensor, comes back" {
   expect_round_trip(moorings.sampled(3, each(0, 10), (_, _) => none), usual_limits, 4)
 }
@@ -76,7 +96,13 @@ test "an archive that fails the check isn't returned" {
   expect pack(record, Limits { ..usual_limits, tolerance: 0 }, 1) fails FailedCheck {}
 }
 
-fn small_archive() -> List<u8> { pack(moorings.wavy(6, 24), usual_limits, 8) }
+// A test that calls this runs once for each version.
+fn small_archive() -> List<u8> {
+  (version, max_places) = each((1, 3), (2, 2))
+  packed = pack(moorings.wavy(6, 24), usual_limits, 8, max_places)
+  expect Int(packed[magic.size]) == version
+  packed
+}
 
 test "an archive that's cut short, longer or changed anywhere is refused" {
   packed = small_archive()
@@ -103,8 +129,17 @@ fn resealed(take packed: List<u8>) -> List<u8> {
 
 test "a later version is told from damage" {
   var packed = small_archive()
-  packed[magic.size] += 1
+  packed[magic.size] = rounded_version + 1
   expect unpack(resealed(packed)) fails :unknown_version
+}
+
+test "an archive whose rounding took more than its tolerance is refused" {
+  var packed = pack(moorings.wavy(6, 24), usual_limits, 8, 2)
+  margin_at = signature_size + 1 + Int(packed[signature_size])
+  expect packed.le32(margin_at) == 50_000  // This is half of the last place.
+
+  packed[margin_at + 3] = 1
+  expect unpack(resealed(packed)) fails :damaged
 }
 
 test "bytes left over or missing are refused, even if the checksum is right" {

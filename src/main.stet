@@ -352,7 +352,8 @@ fn objection(source: io.Stat?, out: cli.File?, kind: InputKind) -> Text? fails i
 
   // A pipe doesn't say which file it came from, so any file of the input's kind may be the one.
   if target.kind is not :file or target.size == 0 { return none }
-  is_archive = io.open(path).read_exact(0, archive.signature.size) == archive.signature
+  start = io.open(path).read_exact(0, archive.signature_size)
+  is_archive = start is some(bytes) and archive.has_signature(bytes)
   if is_archive != (kind == :archive) { return none }
   "--out would replace a file that the piped input may have come from. If it didn't, remove that file first"
 }
