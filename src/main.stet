@@ -6,9 +6,11 @@ import system
 import ./archive { BlockSize, Contents }
 import ./chart
 import ./correction { Limits, Threshold, Tolerance }
-import ./degrees { Reading }
+import ./degrees { Places, Reading, max_places }
 import ./heat
 import ./numerals { compare }
+import ./record { Heading, Record }
+import ./rounding { Obstacle }
 import ./sheet
 import ./stamps { Stamp }
 import ./stress { Gauge, Period }
@@ -30,6 +32,7 @@ data Packing {
   out: cli.File,                // where to save the archive
   tolerance: ToleranceDegrees,  // how far a restored reading may be from the original
   threshold: ThresholdDegrees,  // the heat-stress temperature, which no reading may cross
+  places: Places = max_places,  // the most decimal places to restore a reading with, from 0 to 7
   missing: List<sheet.Code>,    // a cell that marks a failed sensor, such as -999
   force: Bool,                  // replace an output file that has something in it
 }
@@ -68,6 +71,7 @@ Packing is cli.Cli {
   out as "-o --out"
   tolerance as "--tolerance DEGREES"
   threshold as "--threshold DEGREES"
+  places as "--places N"
   missing as "--missing CODE"
 }
 
@@ -180,19 +184,49 @@ fn pack_table(input: sheet.Table, packing: Packing) -> List<u8> fails Failure {
 
   claim if succeeds {
     restored = archive.unpack(result).record
-    restored.times == input.record.times and restored.heading == input.record.heading
+    (heading, places) = (input.record.heading, min(input.record.heading.places, packing.places))
+    restored.times == input.record.times and restored.heading == Heading { ..heading, places }
   }
 
-  // Rounding moved some readings by less than a tick, which comes out of the tolerance.
-  tolerance = Tolerance.of(packing.tolerance.units * 10 - Int(input.is_rounded)) else fail Failure {
+  // Rounding moved some readings by less than a tick, to an odd one, which comes out of the
+  // tolerance. With fewer places it needn't: a restored reading and the tolerance are both even, so
+  // an odd tick that's within the tolerance has one to spare.
+  set_aside = Int(input.is_rounded and packing.places == max_places)
+  tolerance = Tolerance.of(packing.tolerance.units * 10 - set_aside) else fail Failure {
     blame: :bad_input,
     message: "some readings have more than 7 decimal places, so the tolerance can't be 0",
   }
 
   limits = Limits { tolerance, threshold: Threshold(packing.threshold.units * 10) }
-  archive.pack(input.record, limits, archive.usual_block_size) catch _ {
-    fail Failure { blame: :bug, message: "the archive failed its check, so nothing was saved" }
+  archive.pack(input.record, limits, archive.usual_block_size, packing.places) catch e {
+    fail match e {
+      Obstacle(obstacle) => Failure {
+        blame: :bad_input,
+        message: "with --places {packing.places}, {explain(obstacle, input.record)}",
+      }
+      archive.FailedCheck(_) => Failure {
+        blame: :bug,
+        message: "the archive failed its check, so nothing was saved",
+      }
+    }
   }
+}
+
+fn explain(obstacle: Obstacle, record: Record) -> Text {
+  match obstacle {
+    :on_threshold(at) =>
+      "{name_reading(record, at)} can't stay equal to the threshold, which has more places"
+    :too_far(at, distance) => {
+      needed = degrees.text(distance.round_up(10))
+      "{name_reading(record, at)} needs a tolerance of {needed} to be rounded on its side of the threshold"
+    }
+  }
+}
+
+fn name_reading(record: Record, at: Int) -> Text {
+  sensors = record.heading.sensors
+  time = stamps.text(record.times[at / sensors.size], record.heading.time_style)
+  "the reading of '{sensors[at % sensors.size].name}' at {time}"
 }
 
 fn draw_chart(file: cli.FileOrDash, charting: Charting) fails Failure {
