@@ -32,7 +32,7 @@ data Packing {
   out: cli.File,                // where to save the archive
   tolerance: ToleranceDegrees,  // how far a restored reading may be from the original
   threshold: ThresholdDegrees,  // the heat-stress temperature, which no reading may cross
-  places: Places = max_places,  // the most decimal places to restore a reading with, from 0 to 7
+  places: Places = max_places,  // the most decimal places to restore a reading with
   missing: List<sheet.Code>,    // a cell that marks a failed sensor, such as -999
   force: Bool,                  // replace an output file that has something in it
 }
