@@ -267,7 +267,7 @@ fn saved_file(name: Str) -> [u8] {
   (saved_files.first_where(file => file.0 == name) else panic("{name} is saved")).1
 }
 
-test "archives from the first version still restore the same tables" {
+test "archives of each version still restore the same tables" {
   listed = saved_file("restored.txt").utf8_lossy().lines().filter(line => not line.starts_with("#"))
   expect listed.size == saved_files.count(file => file.0.ends_with(".reef"))
 

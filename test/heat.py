@@ -166,6 +166,12 @@ def check_odd_table(rng):
     for is_daily in False, True:
         check("odd.reef", tolerance, threshold, options, is_daily, table)
 
+    # A whole last place is enough to round with, unless a reading equals a finer threshold.
+    fewer = max(places - 1 - rng.randrange(3), 0)
+    if Decimal(tolerance) >= Decimal(1).scaleb(-fewer) and round(threshold, fewer) == threshold:
+        run("pack", "-", "-o", "odd.reef", "--force", "--places", min(fewer, 7), *limits, text=table).check_returncode()
+        check("odd.reef", tolerance, threshold, options, False, table)
+
 
 for seed in range(250):
     check_odd_table(random.Random(seed))

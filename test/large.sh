@@ -24,6 +24,13 @@ hot=$(awk -F, 'NR > 1 { for (i = 2; i <= NF; i++) if ($i != "" && $i > 29) n++ }
 "$PROGRAM" chart year.reef -o year.svg
 python3 -c 'import xml.etree.ElementTree as tree; tree.parse("year.svg")'
 
+# With two places, the readings keep the same limits.
+"$PROGRAM" pack year.csv -o rounded.reef --tolerance 0.02 --threshold 29 --places 2
+"$PROGRAM" unpack rounded.reef | awk 'NR % 20 == 1' > restored.sample
+python3 "$here/compare.py" year.sample restored.sample 0.02 29
+test "$(grep -c '\.[0-9][0-9][0-9]' restored.sample)" = 0
+"$PROGRAM" info rounded.reef | grep -qx "above it   $hot"
+
 # At this threshold the heat comes and goes, and the strip marks just the columns that hold some.
 "$PROGRAM" pack year.csv -o year.reef --force --tolerance 0.1 --threshold 30.3
 "$PROGRAM" chart year.reef | grep "fill='#a50f15'" | grep -o 'M[0-9]*' > marks
