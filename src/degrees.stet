@@ -122,6 +122,11 @@ pub fn write(edit out: List<u8>, reading: Reading, places: Places) {
   claim (old out).is_prefix_of(out) and is_decimal(out[old out.size..])
   claim compare(out[old out.size..], reading) == 0
 
+  // It has exactly that many places, with no point for none, and zero has no minus sign.
+  claim scale(out[old out.size..]) * unit(places) == ticks_per_degree
+  claim out[old out.size..].has('.') == (places > 0)
+  claim out[old out.size..].starts_with("-") == (reading < 0)
+
   spec start = out.size
   ticks = Int(reading).abs()
   if reading < 0 { out.push('-') }

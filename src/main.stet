@@ -9,7 +9,7 @@ import ./correction { Limits, Threshold, Tolerance }
 import ./degrees { Places, Reading, max_places }
 import ./heat
 import ./numerals { compare }
-import ./record { Heading, Record }
+import ./record { Heading, Record, are_multiples }
 import ./rounding { Obstacle }
 import ./sheet
 import ./stamps { Stamp }
@@ -186,6 +186,11 @@ fn pack_table(input: sheet.Table, packing: Packing) -> List<u8> fails Failure {
     restored = archive.unpack(result).record
     (heading, places) = (input.record.heading, min(input.record.heading.places, packing.places))
     restored.times == input.record.times and restored.heading == Heading { ..heading, places }
+  }
+
+  // No restored reading has a digit beyond --places.
+  claim if succeeds {
+    are_multiples(archive.unpack(result).record.readings, degrees.unit(packing.places))
   }
 
   // Rounding moved some readings by less than a tick, to an odd one, which comes out of the

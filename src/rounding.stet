@@ -1,5 +1,5 @@
 // Gives a record's readings fewer decimal places, if the user's limits allow that.
-import ./correction { Limits, Threshold, Tolerance }
+import ./correction { Limits, Threshold, Tolerance, is_faithful }
 import ./degrees { Places, Reading }
 import ./record { Heading, Record }
 
@@ -11,9 +11,37 @@ pub type Obstacle = on_threshold(at: Int) | too_far(at: Int, distance: Int)
 
 // Fails with the first reading that no tolerance would help, or else the one that moves furthest.
 pub fn round(record: Record, limits: Limits, places: Places) -> Rounded fails Obstacle {
+  claim if succeeds {
+    result.margin <= limits.tolerance
+      and are_rounded(
+        result.record.readings,
+        record.readings,
+        Limits { ..limits, tolerance: result.margin },
+        places,
+      )
+  }
+
+  // It never refuses a record that could be rounded.
+  claim if fails {
+    any cell in record.readings {
+      cell is some(reading) and is_hopeless(reading, limits, places)
+    }
+  }
+
   var readings = List<Reading?>(), margin = 0, furthest = 0
   readings.reserve(record.readings.size)
   for at, cell in record.readings {
+    invariant 0 <= margin <= degrees.warmest
+    invariant are_rounded(
+      readings,
+      record.readings[..at],
+      Limits { ..limits, tolerance: margin },
+      places,
+    )
+    invariant if margin > limits.tolerance {
+      record.readings.get(furthest) is some(some(worst)) and is_hopeless(worst, limits, places)
+    }
+
     reading = cell else {
       readings.push(none)
       continue
@@ -36,10 +64,46 @@ pub fn round(record: Record, limits: Limits, places: Places) -> Rounded fails Ob
 // Returns the nearest number that has that many places and is on the reading's side, with halves
 // up. There's none if the reading equals a threshold that has more places.
 fn nearest(reading: Reading, threshold: Threshold, places: Places) -> Reading? {
+  claim if result is some(rounded) {
+    Int(rounded) % degrees.unit(places) == 0
+      and (Int(rounded) - reading).abs() < degrees.unit(places)
+      and (Int(rounded) - threshold).sign() == (Int(reading) - threshold).sign()
+  }
+
+  claim every other: Int {
+    if other % degrees.unit(places) == 0
+        and (other - threshold).sign() == (Int(reading) - threshold).sign() {
+      result is some(rounded) and (Int(rounded) - reading).abs() <= (other - reading).abs()
+    }
+  }
+
   (ticks, unit) = (Int(reading), degrees.unit(places))
   near = (ticks + unit / 2).floor_div(unit) * unit
   if ticks > threshold and near <= threshold { return Reading(near + unit) }
   if ticks < threshold and near >= threshold { return Reading(near - unit) }
   if ticks == threshold and near != threshold { return none }
   Reading(near)
+}
+
+spec fn are_rounded(
+  rounded: [Reading?],
+  originals: [Reading?],
+  limits: Limits,
+  places: Places,
+) -> Bool {
+  rounded.size == originals.size and every at in 0..originals.size {
+    match (rounded[at], originals[at]) {
+      (some(number), some(reading)) => will_do(number, reading, limits, places)
+      (none, none) => true
+      else => false
+    }
+  }
+}
+
+spec fn will_do(number: Int, reading: Int, limits: Limits, places: Places) -> Bool {
+  number % degrees.unit(places) == 0 and is_faithful(number, reading, limits)
+}
+
+spec fn is_hopeless(reading: Int, limits: Limits, places: Places) -> Bool {
+  every number: Int { not will_do(number, reading, limits, places) }
 }
