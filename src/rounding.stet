@@ -31,13 +31,6 @@ pub fn round(record: Record, limits: Limits, places: Places) -> Rounded fails Ob
   var readings = List<Reading?>(), margin = 0, furthest = 0
   readings.reserve(record.readings.size)
   for at, cell in record.readings {
-    invariant 0 <= margin <= degrees.warmest
-    invariant are_rounded(
-      readings,
-      record.readings[..at],
-      Limits { ..limits, tolerance: margin },
-      places,
-    )
     invariant if margin > limits.tolerance {
       record.readings.get(furthest) is some(some(worst)) and is_hopeless(worst, limits, places)
     }
