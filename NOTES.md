@@ -1,7 +1,7 @@
 # Notes
 
 ## Open questions
-- **Should `pack` refuse a table that can't keep rules 1 and 2 with `--places`?** It does, with exit code 1, since the only other ways are to break one of those or rule 13. So 29.003 with `--places 2 --threshold 29` needs a tolerance of 0.007, to come back as 29.01. A reading that equals a threshold of 29.005 is refused at any tolerance.
+None.
 
 ## Rules that must always hold
 1. Every reading comes back within the tolerance that I chose.
@@ -23,9 +23,10 @@
 - A reading that equals the threshold is on neither side. It comes back exactly, and no other reading comes back equal to the threshold. So a count of hot readings is unchanged whether it uses > or >=.
 - A failed sensor is one whose cell is empty, NA, NaN or a code that the user names. The coder doesn't guess that a sensor has failed, so a stuck or drifting one is kept like any other, and so are readings taken on deck.
 - A trial looks over one block, which is 512 moments, so a profile that would only pay for itself in later blocks isn't stored. A tie keeps the old profile, and the first profile has to win a trial too, so a very short record may have none.
+- An empty column can tip a close trial, and so change the other readings within their limits.
 - A reading is from -50 to 150 degrees. Any other number is refused unless `--missing` names it, so that a logger's -999 is never taken for water.
 - Readings come back with as many decimal places as the longest had, up to `--places`, which is from 0 to 7, and is 7 if it isn't given. Zeros at a reading's end count as places, and a missing cell has none. If no reading has more, the option doesn't change the archive. Zero never has a minus sign.
-- Rounding counts toward the tolerance, and `info` and `heat` go by the whole tolerance that was asked for. `--places` refuses a table only if some reading has no number with that many places within the tolerance and on its side of the threshold. The message names a reading that equals the threshold, or else the one that has to move furthest and the least tolerance that will do.
+- Rounding counts toward the tolerance, and `info` and `heat` go by the whole tolerance that was asked for. `pack` refuses a table, with exit code 1, exactly when some reading has no number with `--places` places within the tolerance and on its side of the threshold. The message names a reading that equals the threshold, or else the one that has to move furthest and the least tolerance that will do.
 - `--places` is only for readings. Times, headings, the limits and `heat`'s figures keep their digits, and a `--missing` code is matched before any rounding.
 - The tolerance and the threshold have no defaults, and at most 6 decimal places.
 - A `--missing` code that's a number matches however the cell pads it, so 85 also names +085.00. Any other code has to match exactly, apart from the spaces and quotes around it. Each `--missing` names one code, so one with a comma is refused.
