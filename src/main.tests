@@ -77,6 +77,19 @@ test "a logger's code for a fault has to be named" with scenarios {
   })
 }
 
+test "a code of zero names zero with either sign, and nothing beside it" with scenarios {
+  with_tool(() => {
+    write_file("in", "time,2m,9m\n0,30.1,-0.00\n60,-0,+0.0\n120,0.00,-0.1\n")
+    expect run_command("pack in -o a --tolerance 0.02 --threshold 29 --missing 0")
+      == CommandResult {}
+    expect run_command("unpack a") == printed(["time,2m,9m", "0,30.1,", "60,,", "120,,-0.1"])
+
+    write_file("in", "time,2m,9m\n0,30.125,0.00\n60,-0.0,-0.001\n")
+    expect run_command("pack in -o b --tolerance 0 --threshold 29 --missing -0") == CommandResult {}
+    expect run_command("unpack b") == printed(["time,2m,9m", "0,30.125,", "60,,-0.001"])
+  })
+}
+
 test "a list of codes isn't quietly taken for one that no cell can hold" with scenarios {
   with_tool(() => {
     write_file("in", "t,1,2\n0,85,127\n")
