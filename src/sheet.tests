@@ -62,6 +62,28 @@ test "no other reading is taken for a code" {
   expect not is_taken_for(each(".", "-", "+", "", "-."), each("0", ".0", "-.0", "-0.00"))
 }
 
+// Every way to write a number in up to five of these characters, with its value.
+fn short_numbers() -> List<(Text, F64)> {
+  var texts: List<Text> = [""], numbers = List<(Text, F64)>()
+  for _ in 0..5 {
+    texts = texts.flat_map(text => ["+", "-", ".", "0", "1"].map(next => "{text}{next}"))
+    for text in texts { numbers.push((text, text.to_float() else continue)) }
+  }
+
+  numbers
+}
+
+test "a code that's a number names just the cells of the same value" {
+  numbers = short_numbers()
+  expect ["-.0", "+1.", "0.010"].all(form => numbers.any(((text, _)) => text == form))
+
+  cells = numbers.filter(((_, value)) => -50.0 <= value <= 150.0)
+  for (code, named) in numbers {
+    wrong = cells.filter(((cell, value)) => is_taken_for(Code(code), cell) != (value == named))
+    expect wrong == []
+  }
+}
+
 test "a mistake is refused with its line" {
   expect read("") fails Error { line: 1, problem: :no_heading }
   expect read("0,28.1,27.2\n") fails Error { line: 1, problem: :no_heading }
