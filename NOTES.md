@@ -29,7 +29,7 @@ None.
 - Rounding counts toward the tolerance, and `info` and `heat` go by the whole tolerance that was asked for. `pack` refuses a table, with exit code 1, exactly when some reading has no number with `--places` places within the tolerance and on its side of the threshold. The message names a reading that equals the threshold, or else the one that has to move furthest and the least tolerance that will do.
 - `--places` is only for readings. Times, headings, the limits and `heat`'s figures keep their digits, and a `--missing` code is matched before any rounding.
 - The tolerance and the threshold have no defaults, and at most 6 decimal places.
-- A `--missing` code that's a number matches however the cell pads it, so 85 also names +085.00. Any other code has to match exactly, apart from the spaces and quotes around it. Each `--missing` names one code, so one with a comma is refused.
+- A `--missing` code that's a plain decimal names every cell of the same value, so 85 also names +085.00, and 0 names -0.00. Any other code has to match exactly, apart from the spaces and quotes around it. Each `--missing` names one code, so one with a comma is refused.
 - A missing reading comes back as an empty cell, whatever marked it.
 - Times are kept to the microsecond, and a finer time or a leap second is refused. They come back in the first row's style and zone (or in UTC, if that zone would put one outside the years 0 to 9999), and one table can't mix seconds, times with a zone and times without.
 - Rows and columns may be in any order, which is kept. Times and depths may repeat. Blank lines are dropped. Rows that are nearly at the same time aren't joined into one moment.

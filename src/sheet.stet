@@ -219,7 +219,7 @@ fn is_same_number(cell: [u8], code: [u8]) -> Bool {
   significant(cell) == significant(code) and is_decimal(cell) and is_decimal(code)
 }
 
-// Returns whether it's negative, and its digits without the padding zeros.
+// Returns whether it's below zero, and its digits without the padding zeros. Zero has none.
 fn significant(number: [u8]) -> (Bool, [u8]) {
   var digits = degrees.unsigned(number)
   while digits.starts_with("0") { digits = digits[1..] }
@@ -227,7 +227,8 @@ fn significant(number: [u8]) -> (Bool, [u8]) {
     while digits.ends_with("0") { digits = digits[..digits.size - 1] }
   }
 
-  (number.starts_with("-"), digits.strip_suffix(".") else digits)
+  digits = digits.strip_suffix(".") else digits
+  (number.starts_with("-") and not digits.is_empty(), digits)
 }
 
 fn is_decimal(text: [u8]) -> Bool {
