@@ -137,6 +137,14 @@ test "a failed sensor doesn't hide a working one at the same depth" {
   expect picture.swatch_at(5.0, 1.5) is some(at) and picture.legend[at].label != "failed"
 }
 
+test "a dead sensor just beyond the only working one isn't shown" {
+  var record = moorings.sampled(2, 2, (nth, _) => if nth == 1.0 { 30.0 } else { none })
+  record.heading = moorings.heading([5_000, each(4_500, 5_500, 6_000)], 3)
+
+  // The legend has the only gray.
+  expect count_of(record, failed_color) == 1
+}
+
 table Water | degrees: F64? {
   hot       | 30.0
   cool      | 24.0
