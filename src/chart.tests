@@ -174,6 +174,31 @@ test "a depth is hot if any sensor there is, and gray only if all have failed" (
   }
 }
 
+// Returns what's drawn for one moment, which fills every column alike.
+fn layers_of(sensors: [(Depth, Water)]) -> List<pictures.Bar> {
+  row = sensors.map(((_, water)) => water.degrees)
+  var record = moorings.sampled(row.size, 1, (nth, _) => row[nth.to_int_clamped(1, row.size) - 1])
+  record.heading = moorings.heading(sensors.map(((depth, _)) => depth), 3)
+  picture_of(record).bars.filter(bar => bar.x == left)
+}
+
+test "the layers are those of the sensors from the top working one to the bottom one" {
+  set_time_limit(120s)
+  var sensors = List<(Depth, Water)>()
+  for depth in [0, 500, 1_000, 1_250, 2_500] {
+    if each(true, false) { sensors.push((Depth(depth), each(Water.hot, Water.failed))) }
+  }
+
+  if sensors.is_empty() { return }
+  first = sensors.find_where(((_, water)) => water != :failed) else {
+    expect layers_of(sensors).is_empty()
+    return
+  }
+
+  last = sensors.find_last_where(((_, water)) => water != :failed) else panic("one works")
+  expect layers_of(sensors) == layers_of(sensors[first..=last])
+}
+
 test "the legend is orange or red above the threshold, and blue below it" {
   legend = picture_of(moorings.wavy(24, 61)).legend
   expect legend.any(swatch => swatch.label == "27")
