@@ -13,7 +13,7 @@ import ./block { Coder, Moments, Movement }
 import ./correction { Limits, Quantizer, Tolerance, is_faithful }
 import ./degrees { Places, Reading }
 import ./profile { Span }
-import ./record { Depth, Heading, Record }
+import ./record { Heading, Record, Sensor, ever_works, is_working_depth, working_depths }
 import ./rounding { Obstacle }
 
 const magic = "REEF"
@@ -89,7 +89,7 @@ fn encode(record: Record, limits: Limits, margin: Tolerance, block_size: BlockSi
   header = Header {
     heading: record.heading,
     limits,
-    span: working_span(record),
+    span: working_span(record.heading.sensors, record.readings),
     moment_count: record.times.size,
     block_size,
   }
@@ -117,43 +117,20 @@ fn encode(record: Record, limits: Limits, margin: Tolerance, block_size: BlockSi
 
 // A sensor that never works is left out, so that it can't stretch the profile's nodes. A string
 // with one depth, or none, still needs a height.
-fn working_span(record: Record) -> Span {
-  claim every column, sensor in record.heading.sensors {
-    if ever_works(record, column) {
+fn working_span(sensors: [Sensor], rows: [Reading?]) -> Span {
+  claim every column, sensor in sensors {
+    if ever_works(sensors, rows, column) {
       0 <= sensor.depth - result.top <= result.height
-        and is_working_depth(record, result.top)
-        and (is_working_depth(record, result.top + result.height)
+        and is_working_depth(sensors, rows, result.top)
+        and (is_working_depth(sensors, rows, result.top + result.height)
           or (sensor.depth == result.top and result.height == 1_000))
     }
   }
 
-  var depths = List<Depth>()
-  for column, sensor in record.heading.sensors {
-    invariant every depth in depths { is_working_depth(record, depth) }
-    invariant every earlier in 0..column {
-      if ever_works(record, earlier) { depths.has(record.heading.sensors[earlier].depth) }
-    }
-
-    if any moment in 0..record.times.size { record.row(moment)[column] is not none } {
-      depths.push(sensor.depth)
-    }
-  }
-
+  depths = working_depths(sensors, rows)
   top = depths.min() else 0
   bottom = depths.max() else 0
   Span { top, height: if top == bottom { 1_000 } else { bottom - top } }
-}
-
-spec fn ever_works(record: Record, column: Int) -> Bool {
-  any moment in 0..record.times.size {
-    record.readings.get(moment * record.heading.sensors.size + column) is some(some(_))
-  }
-}
-
-spec fn is_working_depth(record: Record, depth: Int) -> Bool {
-  any column, sensor in record.heading.sensors {
-    sensor.depth == depth and ever_works(record, column)
-  }
 }
 
 pub fn unpack(packed: [u8]) -> Contents fails Refusal {

@@ -1,6 +1,6 @@
 import ./moorings { layered, swell, usual_limits }
 import ./range_coder
-import ./record { Sensor }
+import ./record { Depth }
 import ./sheet
 import ./stamps { Stamp }
 

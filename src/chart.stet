@@ -3,6 +3,7 @@
 import ./archive { Contents }
 import ./degrees
 import ./layers { Bands, Slices, share }
+import ./record { working_depths }
 import ./stamps { Stamp }
 
 const page_width = 1280
@@ -51,10 +52,13 @@ pub fn draw(contents: Contents, from: Stamp?, to: Stamp?) -> Text? {
 const failed_color = "#8c8c8c"
 
 fn draw_layers(edit svg: Text, contents: Contents, slices: Slices) {
+  // The span reaches below a lone working depth, so it can't say which sensors to show.
   span = contents.header.span
+  working = working_depths(contents.record.heading.sensors, contents.record.readings)
+  ends = (working.min(), working.max())
   var sensors_at = Map<Int, List<Int>>()
   for at, sensor in contents.record.heading.sensors {
-    if 0 <= sensor.depth - span.top <= span.height {
+    if ends is (some(top), some(bottom)) and top <= sensor.depth <= bottom {
       sensors_at.get_or_insert(sensor.depth, []).push(at)
     }
   }

@@ -35,3 +35,37 @@ pub fn Record.rows(self, start: Int, end: Int) -> [Reading?] {
 }
 
 pub fn Record.row(self, moment: Int) -> [Reading?] { @rows(moment, moment + 1) }
+
+// The depths of the sensors that have a reading in these rows, in column order.
+pub fn working_depths(sensors: [Sensor], rows: [Reading?]) -> List<Depth> {
+  claim every depth in result { is_working_depth(sensors, rows, depth) }
+  claim every column, sensor in sensors {
+    if ever_works(sensors, rows, column) { result.has(sensor.depth) }
+  }
+
+  var depths = List<Depth>()
+  for column, sensor in sensors {
+    invariant every depth in depths { is_working_depth(sensors, rows, depth) }
+    invariant every earlier in 0..column {
+      if ever_works(sensors, rows, earlier) { depths.has(sensors[earlier].depth) }
+    }
+
+    if any moment in 0..rows.size / sensors.size {
+      rows[moment * sensors.size + column] is not none
+    } {
+      depths.push(sensor.depth)
+    }
+  }
+
+  depths
+}
+
+pub spec fn ever_works(sensors: [Sensor], rows: [Reading?], column: Int) -> Bool {
+  sensors.size > 0 and any moment in 0..rows.size / sensors.size {
+    rows.get(moment * sensors.size + column) is some(some(_))
+  }
+}
+
+pub spec fn is_working_depth(sensors: [Sensor], rows: [Reading?], depth: Int) -> Bool {
+  any column, sensor in sensors { sensor.depth == depth and ever_works(sensors, rows, column) }
+}
