@@ -258,6 +258,23 @@ test "a failed sensor is gray at its own depth and times, and a pause is blank" 
   expect picture.column(43.0).is_empty()
 }
 
+// Returns the columns that have water, in a chart of readings at these seconds.
+fn painted(seconds: [Int], from: Int, to: Int) -> List<Int> {
+  var record = moorings.sampled(2, seconds.size, (_, _) => 30.0)
+  record.times = seconds.map(second => Stamp(second * 1_000_000))
+  picture = picture_of(record, Stamp(from * 1_000_000), Stamp(to * 1_000_000))
+  Set.of(picture.bars.map(bar => bar.x - left)).keys().sorted()
+}
+
+test "a chart of just a pause is blank between its ends" {
+  expect painted([0, 60, 120, 2_592_000, 2_592_060], 120, 2_592_000) == [0, 1079]
+}
+
+test "a logger that changes its interval is charted at both" {
+  seconds = List.filled_by(1_000, nth => nth * 600) + List.filled_by(300, nth => 599_401 + nth)
+  expect painted(seconds, each(513_000, 0), 600_000).size == 1080
+}
+
 test "no lift is drawn while every sensor has failed" {
   record = moorings.sampled(24, 100, (depth, moment) => {
     if 60 <= moment < 80 { none } else { layered(depth + swell(moment)) }
