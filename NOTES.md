@@ -18,6 +18,7 @@ None.
 12. My original table's degree-hours are never below `least` or above `most`.
 13. An archive that was packed with `--places N` never restores a reading with more than N decimal places.
 14. Without `--places`, `pack` saves the same archive as before.
+15. `--from` and `--to` never change what counts as a pause.
 
 ## Other rules
 - A reading that equals the threshold is on neither side. It comes back exactly, and no other reading comes back equal to the threshold. So a count of hot readings is unchanged whether it uses > or >=.
@@ -42,7 +43,7 @@ None.
 - The layers show each column's mean, and the strip below them marks each column that holds a reading above the threshold. A column between two moments holds none, so it has no mark even if its blended water is orange.
 - A chart that has only one time stretches it over every column, so a hot reading then marks the whole strip.
 - Where sensors share a depth, the chart shows the warmest that works. It reaches from the top to the bottom sensor that ever works, so a dead one beyond those isn't shown.
-- The chart leaves a pause of more than three usual intervals blank.
+- The chart leaves a pause blank. Of the gaps between the whole archive's different times, in time order, a pause is one that's more than three times the median of itself and the five gaps on each side, or as many as there are (of two middle gaps, the shorter). `heat` has its own rule.
 - For `heat`, each sensor's readings are taken in time order, without its missing cells. Of several at one time, only the warmest counts.
 - A sensor's usual interval is the median gap between those readings over the whole archive (of two middle gaps, the shorter), or 0 if there's no gap. `--interval` replaces it for every sensor. That's above 0, with up to 6 decimal places, and has to fit a 64-bit count of microseconds (292,000 years).
 - A reading covers the time until the next one's, if that's at most 1.5 usual intervals away. Otherwise, or if it's the last, it covers one usual interval. That time is hot if the reading is above the threshold. Uncovered time is neither hot nor cool, and ends a spell.

@@ -27,10 +27,7 @@ pub data Slices {
   hot: List<Bool>,
 }
 
-type Totals { sums: List<F64>, counts: List<Int>, lifts: Lifts? = none, first: Stamp, last: Stamp }
-
-// A pause of more than this many usual intervals is a gap in the record.
-const longest_pause = 3
+type Totals { sums: List<F64>, counts: List<Int>, lifts: Lifts? = none, last: Stamp }
 
 // Returns none if no moment is from `from` to `to`. The moments may be in any order.
 pub fn slices(contents: Contents, from: Stamp?, to: Stamp?, width: Size) -> Slices? {
@@ -66,7 +63,6 @@ pub fn slices(contents: Contents, from: Stamp?, to: Stamp?, width: Size) -> Slic
     var total = totals[x].take() else Totals {
       sums: List.filled(sensor_count, 0.0),
       counts: List.filled(sensor_count, 0),
-      first: stamp,
       last: stamp,
     }
 
@@ -77,7 +73,7 @@ pub fn slices(contents: Contents, from: Stamp?, to: Stamp?, width: Size) -> Slic
   columns = if start == end {
     List.filled(width, totals[0]?.column())
   } else {
-    bridged(totals, longest_pause * usual_interval(times))
+    bridged(totals, Pauses.new(record))
   }
 
   is_averaged = totals.count(total => total is not none) < times.size
@@ -136,11 +132,29 @@ pub fn share(stamp: Stamp, start: Stamp, end: Stamp) -> F64 {
   if start == end { 0.0 } else { F64(stamp - start) / F64(end - start) }
 }
 
-fn usual_interval(sorted_times: [Stamp]) -> Int {
-  all = List.filled_by(sorted_times.size - 1, at => sorted_times[at + 1] - sorted_times[at])
-  intervals = all.filter(interval => interval > 0).sorted()
-  intervals[(intervals.size - 1) / 2]
+// Holds the whole record's different times in order, so a chart's range can't change a pause.
+type Pauses { times: List<Stamp> }
+
+fn Pauses.new(record: Record) -> Pauses {
+  var times = record.times.sorted()
+  times.dedup()
+  Pauses { times }
 }
+
+// A pause is more than this many times the median of itself and the gaps on each side of it.
+const pause_ratio = 3
+const gaps_on_each_side = 5
+
+// `stamp` is one of the record's times, and not its latest.
+fn Pauses.begins_at(self, stamp: Stamp) -> Bool {
+  at = @times.partition_point(time => time < stamp)
+  first = max(at - gaps_on_each_side, 0)
+  last = min(at + gaps_on_each_side, @times.size - 2)
+  gaps = List.filled_by(last + 1 - first, nth => @gap(first + nth)).sorted()
+  @gap(at) > pause_ratio * gaps[(gaps.size - 1) / 2]
+}
+
+fn Pauses.gap(self, at: Int) -> Int { @times[at + 1] - @times[at] }
 
 fn Totals.add(edit self, stamp: Stamp, lift: F64?, row: [degrees.Reading?]) {
   if lift is some(meters) {
@@ -148,7 +162,6 @@ fn Totals.add(edit self, stamp: Stamp, lift: F64?, row: [degrees.Reading?]) {
     @lifts = Lifts { least: min(so_far.least, meters), most: max(so_far.most, meters) }
   }
 
-  @first = min(@first, stamp)
   @last = max(@last, stamp)
   for sensor, cell in row {
     @sums[sensor] += F64(cell else continue)
@@ -165,13 +178,13 @@ fn Totals.column(self) -> Column {
   Column { temperatures, lifts: @lifts }
 }
 
-// Fills the columns that fall between two moments, unless those are further apart than `reach`.
-fn bridged(totals: [Totals?], reach: Int) -> List<Column?> {
+// Fills the columns that fall between two moments, unless there was a pause between them.
+fn bridged(totals: [Totals?], pauses: Pauses) -> List<Column?> {
   var columns = totals.map(total => total?.column())
   var previous: (Int, Totals)? = none
   for x, slot in totals {
     total = slot else continue
-    if previous is some((left, earlier)) and total.first - earlier.last <= reach {
+    if previous is some((left, earlier)) and not pauses.begins_at(earlier.last) {
       for between in left + 1..x {
         columns[between] =
           blend(earlier.column(), total.column(), F64(between - left) / F64(x - left))
