@@ -1,5 +1,5 @@
 import ./archive
-import ./moorings { layered, swell, usual_limits }
+import ./moorings { Visitor, layered, swell, usual_limits }
 import ./profile { at_rest }
 
 // Returns how many bytes a new profile would save in each block, when each block is coded the
@@ -63,6 +63,38 @@ test "a profile is learned from all of the string, whichever rows its sensors ar
   for third, sensor in [0, 5, 11] {
     (steps, _) = sample(learned.curve, coder.stations[sensor], at_rest)
     expect (steps * F64(quantizer.step()) / 1000.0 - water[third]).abs() < 1.5
+  }
+}
+
+// The profile that's on trial for the minutes 200 to 299.
+fn learned_from_third_block(record: Record) -> Profile? {
+  span = archive.unpack(archive.pack(record, usual_limits, 100)).header.span
+  coder = Coder.new(Quantizer.new(usual_limits, 3), span, record.heading.sensors)
+  coder.learn(Moments { times: record.times[200..300], readings: record.rows(200, 300) })
+}
+
+type Meters = Int where 0 <= it <= 600
+type Visit = Int where 1 <= it <= 100
+
+test "a sensor has no say in a profile that's learned while it's failed, wherever it hangs" (
+  meters: Meters,
+  minutes: Visit,
+) {
+  set_time_limit(120s)
+
+  // The string is from 101 to 124 m, and its water calls for a new profile at the minute 200.
+  var plain = moorings.changing(24, 400, 200)
+  for edit sensor in plain.heading.sensors { sensor.depth += 100_000 }
+
+  start = each(0, 200 - minutes, 300, 400 - minutes)
+  record = moorings.with_visitor(plain, Visitor { depth: meters * 1_000, start, minutes })
+  expect learned_from_third_block(record) == learned_from_third_block(plain)
+
+  contents = archive.unpack(archive.pack(record, usual_limits, 100))
+  expect contents.movement.renewals.has(200)
+  for minute in 200..300 {
+    expect contents.movement.lifts[minute] is some(lift)
+      and (lift * contents.header.span.meters_per_node() - swell(minute)).abs() < 0.5
   }
 }
 

@@ -59,3 +59,19 @@ pub fn changing(sensor_count: Size, moment_count: Size, change: Int) -> Record {
     }
   })
 }
+
+// A sensor that reads 12 degrees from the minute `start`, for some minutes, and is otherwise
+// failed.
+pub data Visitor { depth: Depth, start: Int, minutes: Int }
+
+pub fn with_visitor(record: Record, visitor: Visitor) -> Record {
+  var joined = Record { ..record, readings: [] }
+  joined.heading.sensors.push(Sensor { name: "visitor", depth: visitor.depth })
+  for minute in 0..record.times.size {
+    joined.readings.extend(record.row(minute))
+    works = visitor.start <= minute < visitor.start + visitor.minutes
+    joined.readings.push(if works { thousandths(12.0) } else { none })
+  }
+
+  joined
+}
