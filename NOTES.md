@@ -17,13 +17,14 @@ None.
 11. Whatever the tolerance, the hours, hot hours, spells and longest spell are those of my original table.
 12. My original table's degree-hours are never below `least` or above `most`.
 13. An archive that was packed with `--places N` never restores a reading with more than N decimal places.
-14. Without `--places`, `pack` saves the same archive as before.
+14. Without `--places`, `pack` saves the same archive as before, unless the top or the bottom sensor is failed for all of a block in which others work.
 15. `--from` and `--to` never change what counts as a pause.
 
 ## Other rules
 - A reading that equals the threshold is on neither side. It comes back exactly, and no other reading comes back equal to the threshold. So a count of hot readings is unchanged whether it uses > or >=.
 - A failed sensor is one whose cell is empty, NA, NaN or a code that the user names. The coder doesn't guess that a sensor has failed, so a stuck or drifting one is kept like any other, and so are readings taken on deck.
 - A trial looks over one block, which is 512 moments, so a profile that would only pay for itself in later blocks isn't stored. A tie keeps the old profile, and the first profile has to win a trial too, so a very short record may have none.
+- A profile reaches from the top to the bottom sensor that has a reading in the block that it's learned from. A sensor that starts to work beyond the profile in use isn't used to find the lift until a profile that reaches it wins a trial.
 - An empty column can tip a close trial, and so change the other readings within their limits.
 - A reading is from -50 to 150 degrees. Any other number is refused unless `--missing` names it, so that a logger's -999 is never taken for water.
 - Readings come back with as many decimal places as the longest had, up to `--places`, which is from 0 to 7, and is 7 if it isn't given. Zeros at a reading's end count as places, and a missing cell has none. If no reading has more, the option doesn't change the archive. Zero never has a minus sign.
@@ -39,7 +40,7 @@ None.
 - An output file is replaced all at once. Even with `--force` it's never the input file, named or redirected with `<`. A pipe doesn't say which file it came from, so with a piped input `pack` replaces only an archive or an empty file, and `unpack`, `chart` and `heat` never replace an archive. These refusals come before the one that asks for `--force`.
 - Two runs that save to one name at the same instant don't shut each other out. Without `--force`, the file is looked at before the input is read and again before it's written, and a new name once more when the output is complete. What another program saves there after the last look is replaced.
 - The shell's own `>` and `>>` aren't checked, but `-o /dev/stdout` needs `--force` if it leads to a file that has something in it.
-- The chart's layers are drawn from the restored readings, and its lift from the stored displacements. The lift is measured from the profile in use, so it may jump at a new one. It's blank before the first profile, and while no sensor works.
+- The chart's layers are drawn from the restored readings, and its lift from the stored displacements. The lift is measured from the profile in use, so it may jump at a new one. It's averaged over that profile's depths, and is blank before the first profile and while no sensor there works.
 - The layers show each column's mean, and the strip below them marks each column that holds a reading above the threshold. A column between two moments holds none, so it has no mark even if its blended water is orange.
 - A chart that has only one time stretches it over every column, so a hot reading then marks the whole strip.
 - Where sensors share a depth, the chart shows the warmest that works. It reaches from the top to the bottom sensor that ever works, so a dead one beyond those isn't shown.

@@ -3,7 +3,7 @@
 //   4 bytes   "REEF"
 //   1 byte    the format's version
 //   a Header, after its size as a varint
-//   4 bytes   only in version 2: the ticks of tolerance that rounding used up, lowest byte first
+//   4 bytes   from version 2 on: the ticks of tolerance that rounding used up, lowest byte first
 //   the blocks, each after its size as a varint. All but the last have `block_size` moments
 //   4 bytes   the CRC-32 of all that's before, lowest byte first
 import bytes { Bytes }
@@ -12,16 +12,18 @@ import cursor
 import ./block { Coder, Moments, Movement }
 import ./correction { Limits, Quantizer, Tolerance, is_faithful }
 import ./degrees { Places, Reading }
-import ./profile { Span }
-import ./record { Heading, Record, Sensor, ever_works, is_working_depth, working_depths }
+import ./profile { Span, working_span }
+import ./record { Heading, Record }
 import ./rounding { Obstacle }
 
 const magic = "REEF"
 const checksum_size = 4
 
-// An archive is in the first version unless some reading was rounded.
+// An archive is in the earliest version that can hold it. The second adds rounded readings, and in
+// the third each profile has its own span, in place of the header's.
 const first_version = 1
 const rounded_version = 2
+const own_spans_version = 3
 
 pub const signature_size = magic.size + 1
 
@@ -30,7 +32,7 @@ pub const signature_size = magic.size + 1
 pub fn has_signature(start: [u8]) -> Bool {
   start.starts_with(magic)
     and start.get(magic.size) is some(version)
-    and first_version <= version <= rounded_version
+    and first_version <= version <= own_spans_version
 }
 
 pub type BlockSize = Size where it >= 1
@@ -94,12 +96,20 @@ fn encode(record: Record, limits: Limits, margin: Tolerance, block_size: BlockSi
     block_size,
   }
 
-  var out = copy magic.bytes
-  out.push(if margin > 0 { rounded_version } else { first_version })
-  cursor.put_length_prefixed(edit out, bytes.encode(header))
-  if margin > 0 { out.put_le32(u32(margin)) }
+  version: u8 = if needs_own_spans(record, header) {
+    own_spans_version
+  } else if margin > 0 {
+    rounded_version
+  } else {
+    first_version
+  }
 
-  var coder = header.coder(margin)
+  var out = copy magic.bytes
+  out.push(version)
+  cursor.put_length_prefixed(edit out, bytes.encode(header))
+  if version >= rounded_version { out.put_le32(u32(margin)) }
+
+  var coder = header.coder(margin, version)
   for start in 0..record.times.size by block_size {
     end = min(start + block_size, record.times.size)
     best = coder.best_trial(Moments {
@@ -115,22 +125,17 @@ fn encode(record: Record, limits: Limits, margin: Tolerance, block_size: BlockSi
   out
 }
 
-// A sensor that never works is left out, so that it can't stretch the profile's nodes. A string
-// with one depth, or none, still needs a height.
-fn working_span(sensors: [Sensor], rows: [Reading?]) -> Span {
-  claim every column, sensor in sensors {
-    if ever_works(sensors, rows, column) {
-      0 <= sensor.depth - result.top <= result.height
-        and is_working_depth(sensors, rows, result.top)
-        and (is_working_depth(sensors, rows, result.top + result.height)
-          or (sensor.depth == result.top and result.height == 1_000))
+// Whether the top or the bottom sensor is failed for all of a block in which others work.
+fn needs_own_spans(record: Record, header: Header) -> Bool {
+  for start in 0..record.times.size by header.block_size {
+    rows = record.rows(start, min(start + header.block_size, record.times.size))
+    if rows.any(cell => cell is not none)
+        and working_span(record.heading.sensors, rows) != header.span {
+      return true
     }
   }
 
-  depths = working_depths(sensors, rows)
-  top = depths.min() else 0
-  bottom = depths.max() else 0
-  Span { top, height: if top == bottom { 1_000 } else { bottom - top } }
+  false
 }
 
 pub fn unpack(packed: [u8]) -> Contents fails Refusal {
@@ -156,12 +161,12 @@ fn decode(body: [u8], version: u8) -> Contents {
 
   var input = cursor.new(body)
   header = bytes.try_decode<Header>(input.length_prefixed()) else fail Refusal.damaged
-  margin = if version == rounded_version { Int(input.le32()) } else { 0 }
+  margin = if version >= rounded_version { Int(input.le32()) } else { 0 }
   if margin > header.limits.tolerance { fail Refusal.damaged }
 
   // The record grows as it's decoded, so a false count can't reserve memory.
   var record = Record { heading: header.heading, times: [], readings: [] }
-  var coder = header.coder(margin), movement = Movement {}
+  var coder = header.coder(margin, version), movement = Movement {}
   for start in 0..header.moment_count by header.block_size {
     invariant record.heading == header.heading
       and record.is_well_formed()
@@ -176,11 +181,12 @@ fn decode(body: [u8], version: u8) -> Contents {
 }
 
 // The coder has what's left of the tolerance after rounding.
-fn Header.coder(self, margin: Tolerance) -> Coder {
+fn Header.coder(self, margin: Tolerance, version: u8) -> Coder {
   require margin <= @limits.tolerance
 
   limits = Limits { ..@limits, tolerance: @limits.tolerance - margin }
-  Coder.new(Quantizer.new(limits, @heading.places), @span, @heading.sensors)
+  shared_span: Span? = if version >= own_spans_version { none } else { @span }
+  Coder.new(Quantizer.new(limits, @heading.places), @heading.sensors, shared_span)
 }
 
 // The copy may be written with another number of places.

@@ -1,6 +1,6 @@
-import ./moorings { layered, swell, usual_limits }
+import ./moorings { Visitor, layered, swell, usual_limits }
 import ./range_coder
-import ./record { Depth }
+import ./record { Depth, Sensor }
 import ./sheet
 import ./stamps { Stamp }
 
@@ -98,10 +98,29 @@ test "an archive that fails the check isn't returned" {
 
 // A test that calls this runs once for each version.
 fn small_archive() -> List<u8> {
-  (version, max_places) = each((1, 3), (2, 2))
-  packed = pack(moorings.wavy(6, 24), usual_limits, 8, max_places)
+  (version, max_places) = each((1, 3), (2, 2), (3, 3), (3, 2))
+  visitor = Visitor { depth: 30_000, start: 0, minutes: 8 }
+  record = if version == 3 {
+    moorings.with_visitor(moorings.wavy(6, 24), visitor)
+  } else {
+    moorings.wavy(6, 24)
+  }
+
+  packed = pack(record, usual_limits, 8, max_places)
   expect Int(packed[magic.size]) == version
   packed
+}
+
+test "the third version is only for a string whose end is failed for a whole block" {
+  (depth, start, minutes, version) =
+    each((7_000, 7, 10, 1), (7_000, 8, 16, 3), (500, 0, 16, 3), (7_000, 0, 0, 1), (3_500, 0, 8, 1))
+
+  var record =
+    moorings.with_visitor(moorings.wavy(6, 32), Visitor { depth: Depth(depth), start, minutes })
+
+  // A block in which nothing works has no profile to learn.
+  for edit cell in record.readings[24 * 7..] { cell = none }
+  expect Int(pack(record, usual_limits, 8)[magic.size]) == version
 }
 
 test "an archive that's cut short, longer or changed anywhere is refused" {
@@ -129,7 +148,7 @@ fn resealed(take packed: List<u8>) -> List<u8> {
 
 test "a later version is told from damage" {
   var packed = small_archive()
-  packed[magic.size] = rounded_version + 1
+  packed[magic.size] = own_spans_version + 1
   expect unpack(resealed(packed)) fails :unknown_version
 }
 
@@ -185,7 +204,7 @@ test "waves cost a few bits a moment, and not a few a reading" {
 // How many meters the coded lift is above the real one.
 fn lift_miss(contents: Contents, minute: Int) -> F64 {
   lift = contents.movement.lifts[minute] else panic("it has a profile and working sensors")
-  lift * contents.header.span.meters_per_node() - swell(minute)
+  lift - swell(minute)
 }
 
 test "the stored displacements follow the real waves" {

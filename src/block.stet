@@ -8,7 +8,7 @@ import ./degrees { Reading }
 import ./fitting { Observation }
 import ./learning
 import ./mixing { Corrections }
-import ./profile { Displacement, Profile, Span, Station, sample }
+import ./profile { Displacement, Profile, Span, Station, sample, working_span }
 import ./range_coder { Decoder, Encoder, Odds }
 import ./record { Heading, Record, Sensor }
 import ./stamps { Stamp }
@@ -17,7 +17,8 @@ import ./waves { Waves }
 
 // All that carries on from one block to the next. The writer's and the reader's stay the same.
 pub type Coder {
-  stations: List<Station>,
+  sensors: List<Sensor>,
+  shared_span: Span?,  // If all the profiles have one span, they don't store it.
   profile: Profile? = none,
   has_profile_odds: Odds = Odds.new(),
   times: Times = Times.new(),
@@ -26,9 +27,10 @@ pub type Coder {
   corrections: Corrections,
 }
 
-pub fn Coder.new(quantizer: Quantizer, span: Span, sensors: [Sensor]) -> Coder {
+pub fn Coder.new(quantizer: Quantizer, sensors: [Sensor], shared_span: Span?) -> Coder {
   Coder {
-    stations: sensors.map(sensor => span.station(sensor.depth)),
+    sensors,
+    shared_span,
     outages: Outages.new(sensors.size),
     corrections: Corrections.new(quantizer, sensors.size),
   }
@@ -68,25 +70,29 @@ pub fn Coder.best_trial(self, moments: Moments) -> Trial {
 const learning_moments = 128
 
 fn Coder.learn(self, moments: Moments) -> Profile? {
+  // The profile is spread over the sensors that work in this block, and no others.
+  claim if result is some(profile) { profile.span == working_span(@sensors, moments.readings) }
+
   // It learns from the observations of this block's own rows, and from nothing else.
-  claim before Coder.observations(_, row) {
-    any moment in 0..moments.times.size {
-      moments.readings.slice(moment * @stations.size, (moment + 1) * @stations.size) == row
+  claim before Coder.observations(_, placed_in, row) {
+    placed_in == working_span(@sensors, moments.readings) and any moment in 0..moments.times.size {
+      moments.readings.slice(moment * @sensors.size, (moment + 1) * @sensors.size) == row
     }
   }
 
-  claim before learning.learn(given) {
+  claim before learning.learn(_, given) {
     every lesson in given {
-      any Coder.observations(_, _) returned seen { identical(seen, lesson) }
+      any Coder.observations(_, _, _) returned seen { identical(seen, lesson) }
     }
   }
 
+  span = working_span(@sensors, moments.readings)
   var lessons = List<List<Observation>>()
-  for moment in moments.to_learn_from(@stations.size) {
-    lessons.push(@observations(moments.readings.chunk(moment, @stations.size)))
+  for moment in moments.to_learn_from(@sensors.size) {
+    lessons.push(@observations(span, moments.readings.chunk(moment, @sensors.size)))
   }
 
-  learning.learn(lessons)
+  learning.learn(span, lessons)
 }
 
 // Picks a moment from each stretch of the block: the one with most to say of the sensors that have
@@ -120,14 +126,14 @@ fn total_worth(row: [Reading?], worth: [F64]) -> F64 {
 }
 
 // Returns all that a profile is learned from at one moment.
-fn Coder.observations(self, row: [Reading?]) -> List<Observation> {
+fn Coder.observations(self, span: Span, row: [Reading?]) -> List<Observation> {
   // Each is a working sensor's own reading at its own depth, so nothing stands in for a failed one.
   claim result.size == row.count(cell => cell is not none)
   claim every observation in result {
     any sensor, cell in row {
       cell is some(reading)
-        and sensor < @stations.size
-        and identical(observation.station, @stations[sensor])
+        and sensor < @sensors.size
+        and identical(observation.station, span.station(@sensors[sensor].depth))
         and identical(observation.temperature, @corrections.in_steps(reading))
     }
   }
@@ -135,7 +141,7 @@ fn Coder.observations(self, row: [Reading?]) -> List<Observation> {
   var observations = List<Observation>()
   for sensor, cell in row {
     temperature = @corrections.in_steps(cell else continue)
-    observations.push(Observation { station: @stations[sensor], temperature })
+    observations.push(Observation { station: span.station(@sensors[sensor].depth), temperature })
   }
 
   observations
@@ -154,19 +160,24 @@ fn Coder.write(edit self, moments: Moments, new_profile: Profile?) -> List<u8> {
   var encoder = Encoder.new()
   encoder.put_bit(edit @has_profile_odds, new_profile is not none)
   if new_profile is some(profile) {
+    if @shared_span is none { profile.span.write(edit encoder) }
     profile.write(edit encoder)
     @adopt(profile)
   }
 
-  var expected = List.filled(@stations.size, 0.0), observations = List<Observation>()
+  stations = @stations()
+  var expected = List.filled(@sensors.size, 0.0), observations = List<Observation>()
   for moment, stamp in moments.times {
-    row = moments.readings.chunk(moment, @stations.size)
+    row = moments.readings.chunk(moment, @sensors.size)
     @times.write(edit encoder, stamp)
     @outages.write(edit encoder, row)
     if @profile is some(profile) {
-      @corrections.observe(@stations, row, edit observations)
+      @corrections.observe(stations, row, edit observations)
+
+      // The profile knows nothing of the water at a sensor that has begun to work beyond it.
+      observations.retain(observation => observation.station.is_in_span())
       @waves.write(edit encoder, profile, observations)
-      displace(profile, @stations, @waves.displacement(), edit expected)
+      displace(profile, stations, @waves.displacement(), edit expected)
     }
 
     @corrections.write(edit encoder, expected, row)
@@ -176,8 +187,8 @@ fn Coder.write(edit self, moments: Moments, new_profile: Profile?) -> List<u8> {
 }
 
 // How the coder saw the water move. `lifts` has a number for each moment, which is how far the
-// whole string's water had risen, in nodes, or none if it had no profile or no working sensor.
-// `renewals` are the moments at which new profiles begin.
+// water in its profile's span had risen, in meters, or none with no profile or no working sensor
+// there. `renewals` are the moments at which new profiles begin.
 pub data Movement { lifts: List<F64?> = [], renewals: List<Int> = [] }
 
 // Appends the block's moments to `record` and `movement`.
@@ -193,11 +204,13 @@ pub fn Coder.read(
 
   var decoder = Decoder.new(bytes)
   if decoder.bit(edit @has_profile_odds) {
-    @adopt(Profile.read(edit decoder))
+    span = @shared_span else Span.read(edit decoder)
+    @adopt(Profile.read(edit decoder, span))
     movement.renewals.push(record.times.size)
   }
 
-  var expected = List.filled(@stations.size, 0.0)
+  stations = @stations()
+  var expected = List.filled(@sensors.size, 0.0)
   for _ in 0..moment_count {
     invariant record.is_well_formed() and @suits(record.heading)
 
@@ -205,15 +218,29 @@ pub fn Coder.read(
     @outages.read(edit decoder)
     if @profile is some(profile) {
       @waves.read(edit decoder, profile)
-      displace(profile, @stations, @waves.displacement(), edit expected)
+      displace(profile, stations, @waves.displacement(), edit expected)
     }
 
-    is_measured = @profile is not none and @outages.is_working.has(true)
-    movement.lifts.push(if is_measured { @waves.displacement()[0] } else { none })
+    movement.lifts.push(@lift(stations))
     @corrections.read(edit decoder, expected, @outages.is_working, edit record.readings)
   }
 
   if not decoder.is_at_end() { fail Impossible {} }
+}
+
+// Where each sensor is in the profile in use. There are none before the first.
+fn Coder.stations(self) -> List<Station> {
+  span = @profile?.span else return []
+  @sensors.map(sensor => span.station(sensor.depth))
+}
+
+fn Coder.lift(self, stations: [Station]) -> F64? {
+  span = try @profile?.span
+  is_measured = any sensor, station in stations {
+    @outages.is_working[sensor] and station.is_in_span()
+  }
+
+  if is_measured { @waves.displacement()[0] * span.meters_per_node() } else { none }
 }
 
 fn Coder.adopt(edit self, profile: Profile) {

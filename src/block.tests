@@ -6,7 +6,7 @@ import ./profile { at_rest }
 // shorter way.
 fn savings(record: Record, span: Span, block_size: Size) -> List<Int> {
   quantizer = Quantizer.new(usual_limits, record.heading.places)
-  var coder = Coder.new(quantizer, span, record.heading.sensors), found = List<Int>()
+  var coder = Coder.new(quantizer, record.heading.sensors, span), found = List<Int>()
   for start in 0..record.times.size by block_size {
     end = min(start + block_size, record.times.size)
     moments = Moments { times: record.times[start..end], readings: record.rows(start, end) }
@@ -55,13 +55,14 @@ test "a profile is learned from all of the string, whichever rows its sensors ar
   })
 
   quantizer = Quantizer.new(usual_limits, record.heading.places)
-  coder = Coder.new(quantizer, Span { top: 1_000, height: 11_000 }, record.heading.sensors)
+  coder = Coder.new(quantizer, record.heading.sensors, none)
   learned = coder.learn(Moments { times: record.times, readings: record.readings })
     else panic("some sensors work")
 
   // The curve rounds off the steps between thirds, but is nearest to each third's own water.
   for third, sensor in [0, 5, 11] {
-    (steps, _) = sample(learned.curve, coder.stations[sensor], at_rest)
+    (steps, _) =
+      sample(learned.curve, learned.span.station(record.heading.sensors[sensor].depth), at_rest)
     expect (steps * F64(quantizer.step()) / 1000.0 - water[third]).abs() < 1.5
   }
 }
@@ -69,7 +70,7 @@ test "a profile is learned from all of the string, whichever rows its sensors ar
 // The profile that's on trial for the minutes 200 to 299.
 fn learned_from_third_block(record: Record) -> Profile? {
   span = archive.unpack(archive.pack(record, usual_limits, 100)).header.span
-  coder = Coder.new(Quantizer.new(usual_limits, 3), span, record.heading.sensors)
+  coder = Coder.new(Quantizer.new(usual_limits, 3), record.heading.sensors, span)
   coder.learn(Moments { times: record.times[200..300], readings: record.rows(200, 300) })
 }
 
@@ -93,8 +94,28 @@ test "a sensor has no say in a profile that's learned while it's failed, whereve
   contents = archive.unpack(archive.pack(record, usual_limits, 100))
   expect contents.movement.renewals.has(200)
   for minute in 200..300 {
-    expect contents.movement.lifts[minute] is some(lift)
-      and (lift * contents.header.span.meters_per_node() - swell(minute)).abs() < 0.5
+    expect contents.movement.lifts[minute] is some(lift) and (lift - swell(minute)).abs() < 0.5
+  }
+}
+
+test "the lift follows the waves when a sensor starts beyond the profile in use" {
+  // One moment is wild, and for a while only the new sensor works.
+  plain = moorings.sampled(24, 200, (depth, minute) => {
+    if minute == 130 { return 85.0 }
+    if 160 <= minute < 170 { none } else { layered(depth + swell(minute)) }
+  })
+
+  visitor = Visitor { depth: each(0, 24_001, 30_000, 500_000), start: 100, minutes: 100 }
+  record = moorings.with_visitor(plain, visitor)
+  var coder = Coder.new(Quantizer.new(usual_limits, 3), record.heading.sensors, none)
+  early = coder.learn(Moments { times: record.times[..100], readings: record.rows(0, 100) })
+  bytes = coder.trial(Moments { times: record.times, readings: record.readings }, early).bytes
+
+  var restored = Record { heading: record.heading, times: [], readings: [] }, movement = Movement {}
+  coder.read(bytes, 200, edit restored, edit movement)
+  for minute, found in movement.lifts {
+    expect (found is none) == (160 <= minute < 170)
+    if found is some(lift) and minute != 130 { expect (lift - swell(minute)).abs() < 1.0 }
   }
 }
 
@@ -111,15 +132,13 @@ test "whatever upsets the sensors, the lift follows the waves once it's over" (u
   })
 
   // The profile is that of the true water, since wild readings would bend it.
-  span = Span { top: 1_000, height: 23_000 }
-  var coder = Coder.new(Quantizer.new(usual_limits, 3), span, record.heading.sensors)
+  var coder = Coder.new(Quantizer.new(usual_limits, 3), record.heading.sensors, none)
   calm = coder.learn(Moments { times: record.times, readings: moorings.wavy(24, 320).readings })
   bytes = coder.trial(Moments { times: record.times, readings: record.readings }, calm).bytes
 
   var restored = Record { heading: record.heading, times: [], readings: [] }, movement = Movement {}
   coder.read(bytes, 320, edit restored, edit movement)
   for minute in end..320 {
-    expect movement.lifts[minute] is some(lift)
-      and (lift * span.meters_per_node() - swell(minute)).abs() < 1.0
+    expect movement.lifts[minute] is some(lift) and (lift - swell(minute)).abs() < 1.0
   }
 }

@@ -54,11 +54,9 @@ pub fn slices(contents: Contents, from: Stamp?, to: Stamp?, width: Size) -> Slic
   end = try times.last()
 
   sensor_count = record.heading.sensors.size
-  meters_per_node = contents.header.span.meters_per_node()
   var totals = List<Totals?>.filled(width, none)
   for moment, stamp in record.times {
     if not (start <= stamp <= end) { continue }
-    lift = contents.movement.lifts[moment].map(nodes => nodes * meters_per_node)
     x = column_at(stamp, start, end, width)
     var total = totals[x].take() else Totals {
       sums: List.filled(sensor_count, 0.0),
@@ -66,7 +64,7 @@ pub fn slices(contents: Contents, from: Stamp?, to: Stamp?, width: Size) -> Slic
       last: stamp,
     }
 
-    total.add(stamp, lift, record.row(moment))
+    total.add(stamp, contents.movement.lifts[moment], record.row(moment))
     totals[x] = total
   }
 

@@ -2,13 +2,13 @@
 // turn. Only the encoder does this.
 import ./fitting { Observation, Prior }
 import ./profile {
-  Curve, Displacement, Profile, at_rest, node_count, per_shape, sample, shape_count,
+  Curve, Displacement, Profile, Span, at_rest, node_count, per_shape, sample, shape_count,
 }
 
 const rounds = 3
 
-// Returns none if no sensor worked.
-pub fn learn(take moments: List<List<Observation>>) -> Profile? {
+// The observations' stations are those of `span`. Returns none if no sensor worked.
+pub fn learn(span: Span, take moments: List<List<Observation>>) -> Profile? {
   moments.retain(observations => not observations.is_empty())
   if moments.is_empty() { return none }
 
@@ -30,7 +30,7 @@ pub fn learn(take moments: List<List<Observation>>) -> Profile? {
   }
 
   // A stride is about as far as a shape can be off before the misses show above the scatter.
-  Profile.new(curve, per_shape(shape => 1.75 * scatter / sharpness[shape].sqrt()))
+  Profile.new(span, curve, per_shape(shape => 1.75 * scatter / sharpness[shape].sqrt()))
 }
 
 // Makes the displacements average zero, so that the curve is that of the water at rest.

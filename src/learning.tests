@@ -28,7 +28,8 @@ fn worst_error(learned: Profile?) -> F64 {
 
 test "it finds the resting water behind the waves, even between the sensors" {
   // Averaging each sensor would be off by 0.15 degrees.
-  expect worst_error(learn(observed((depth, minute) => layered(depth + swell(minute))))) < 0.06
+  expect worst_error(learn(span, observed((depth, minute) => layered(depth + swell(minute)))))
+    < 0.06
 }
 
 test "a patch of mixed water hardly moves the profile" {
@@ -36,7 +37,7 @@ test "a patch of mixed water hardly moves the profile" {
     if minute < 20 and 14.0 <= depth <= 18.0 { 25.0 } else { layered(depth + swell(minute)) }
   })
 
-  expect worst_error(learn(mixed)) < 0.1
+  expect worst_error(learn(span, mixed)) < 0.1
 }
 
-test "no readings give no profile" { expect learn([[], []]) is none }
+test "no readings give no profile" { expect learn(span, [[], []]) is none }

@@ -2,8 +2,9 @@
 //
 // The decoder repeats this arithmetic, so it's part of the format. It uses only the float
 // operations that IEEE 754 rounds exactly, which give the same bits on every machine.
+import ./degrees { Reading }
 import ./range_coder { Decoder, Encoder, NumberOdds }
-import ./record { Depth }
+import ./record { Depth, Sensor, ever_works, is_working_depth, working_depths }
 import ./timeline { Impossible }
 
 // A profile has evenly spaced nodes, and a position is a depth that's measured in them. It reaches
@@ -24,15 +25,48 @@ pub inline fn per_shape(amount: fn(Int) -> F64) -> Displacement {
   amounts
 }
 
-// The depths of the top and bottom sensors that ever work.
+// The depths from a string's top sensor to its bottom one.
 pub data Span { top: Depth, height: Depth } where height > 0
+
+// A sensor with no reading in these rows is left out, so that it can't stretch a profile's nodes. A
+// string with one depth, or none, still needs a height.
+pub fn working_span(sensors: [Sensor], rows: [Reading?]) -> Span {
+  claim every column, sensor in sensors {
+    if ever_works(sensors, rows, column) {
+      0 <= sensor.depth - result.top <= result.height
+        and is_working_depth(sensors, rows, result.top)
+        and (is_working_depth(sensors, rows, result.top + result.height)
+          or (sensor.depth == result.top and result.height == 1_000))
+    }
+  }
+
+  depths = working_depths(sensors, rows)
+  top = depths.min() else 0
+  bottom = depths.max() else 0
+  Span { top, height: if top == bottom { 1_000 } else { bottom - top } }
+}
+
+pub fn Span.write(self, edit encoder: Encoder) {
+  var odds = NumberOdds.new()
+  encoder.put_number(edit odds, @top)
+  encoder.put_number(edit odds, @height)
+}
+
+pub fn Span.read(edit decoder: Decoder) -> Span {
+  var odds = NumberOdds.new()
+  top = Depth.of(decoder.number(edit odds)) else fail Impossible {}
+  height = Depth.of(decoder.number(edit odds)) else fail Impossible {}
+  if height == 0 { fail Impossible {} }
+  Span { top, height }
+}
 
 // Where a depth is in the profile, and how much each shape moves the water there.
 pub data Station { position: F64, shapes: [F64; shape_count] }
 
+// Beyond the span, the water moves as it does at the nearer end.
 pub fn Span.station(self, depth: Depth) -> Station {
   share = F64(depth - @top) / F64(@height)
-  x = 2.0 * share - 1.0
+  x = 2.0 * share.clamp(0.0, 1.0) - 1.0
   Station {
     position: F64(margin_nodes) + share * F64(string_nodes),
     shapes: [1.0, x, 1.5 * x * x - 0.5, (2.5 * x * x - 1.5) * x],
@@ -40,6 +74,10 @@ pub fn Span.station(self, depth: Depth) -> Station {
 }
 
 pub fn Span.meters_per_node(self) -> F64 { F64(@height) / 1000.0 / F64(string_nodes) }
+
+pub fn Station.is_in_span(self) -> Bool {
+  F64(margin_nodes) <= @position <= F64(margin_nodes + string_nodes)
+}
 
 // How many nodes the water here has risen.
 pub fn Station.lift(self, displacement: Displacement) -> F64 {
@@ -82,13 +120,17 @@ type StrideCode = Int where 0 <= it <= max_stride_code
 
 fn stride(code: StrideCode) -> F64 { F64((4 + code % 4) << (code / 4)) / F64(1 << 26) }
 
-pub type Profile { pub readonly curve: Curve, stride_codes: [StrideCode; shape_count] }
+pub type Profile {
+  pub readonly span: Span,
+  pub readonly curve: Curve,
+  stride_codes: [StrideCode; shape_count],
+}
 
 // Rounds a curve, and the strides of its displacements, to what can be stored.
-pub fn Profile.new(curve: Curve, strides: Displacement) -> Profile {
+pub fn Profile.new(span: Span, curve: Curve, strides: Displacement) -> Profile {
   var stride_codes = [StrideCode(0); shape_count]
   for shape, wanted in strides { stride_codes[shape] = nearest_code(wanted) }
-  Profile { curve: per_node(node => F64(grains(curve[node])) * grain), stride_codes }
+  Profile { span, curve: per_node(node => F64(grains(curve[node])) * grain), stride_codes }
 }
 
 fn grains(value: F64) -> Grains {
@@ -105,7 +147,8 @@ fn nearest_code(wanted: F64) -> StrideCode {
 
 pub fn Profile.strides(self) -> Displacement { per_shape(shape => stride(@stride_codes[shape])) }
 
-// Each node is coded as its distance from the line through the two before it.
+// Each node is coded as its distance from the line through the two before it. The span is left to
+// the caller.
 pub fn Profile.write(self, edit encoder: Encoder) {
   var odds = NumberOdds.new(), last = 0, slope = 0
   for value in @curve {
@@ -117,7 +160,7 @@ pub fn Profile.write(self, edit encoder: Encoder) {
   for code in @stride_codes { encoder.put_number(edit stride_odds, code) }
 }
 
-pub fn Profile.read(edit decoder: Decoder) -> Profile {
+pub fn Profile.read(edit decoder: Decoder, span: Span) -> Profile {
   var odds = NumberOdds.new(), last = 0, slope = 0
   var curve = [0.0; node_count]
   for edit value in curve {
@@ -132,5 +175,5 @@ pub fn Profile.read(edit decoder: Decoder) -> Profile {
     code = StrideCode.of(decoder.number(edit stride_odds)) else fail Impossible {}
   }
 
-  Profile { curve, stride_codes }
+  Profile { span, curve, stride_codes }
 }

@@ -26,11 +26,32 @@ test "a profile reads back the same, whatever it was made from" (
   values: [F64; 5],
   strides: Displacement,
 ) {
-  profile = Profile.new(per_node(node => values[node % 5]), strides)
+  profile = Profile.new(span, per_node(node => values[node % 5]), strides)
   var encoder = Encoder.new()
   profile.write(edit encoder)
   bytes = encoder.finish()
 
   var decoder = Decoder.new(bytes)
-  expect Profile.read(edit decoder) == profile
+  expect Profile.read(edit decoder, span) == profile
+}
+
+test "a span reads back the same" (written: Span) {
+  var encoder = Encoder.new()
+  written.write(edit encoder)
+  bytes = encoder.finish()
+
+  var decoder = Decoder.new(bytes)
+  expect Span.read(edit decoder) == written
+}
+
+test "a span with no height, or that no sea could hold, is refused" {
+  var encoder = Encoder.new(), odds = NumberOdds.new()
+  for number in each([5, 0], [5, -1], [-1, 5], [5, 11_000_001]) {
+    encoder.put_number(edit odds, number)
+  }
+
+  bytes = encoder.finish()
+
+  var decoder = Decoder.new(bytes)
+  expect Span.read(edit decoder) fails Impossible {}
 }

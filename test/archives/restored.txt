@@ -15,3 +15,6 @@ surge.reef    3b23773e  1         surge.py                 0.2        29
 #
 # This one is in version 2, and was packed with --places 2.
 rounded.reef  ef68c46c  2         mooring.py 1100 12 300   0.03       29
+#
+# This one is in version 3, where each profile has its own span, and also had --places 2.
+ends.reef     82b92f36  2         ends.py                  0.03       27
