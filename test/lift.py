@@ -58,3 +58,8 @@ for depth, reading, names in (100, "12.000", heading), (39, "31.000", lowered):
         archive = with_sensor(depth, reading, working, names)
         expect_near(lift(chart(archive, *week)), lift(chart(example, *week)), 1)
         assert len(archive) < 60_000, (depth, working, len(archive))
+
+for depth in 150, 200, 300, 500:
+    svg = chart(with_sensor(depth, "12.000", range(len(rows))))
+    assert lift(svg) is None and "No lift is drawn" in svg, (depth, lift(svg))
+assert "No lift is drawn" not in chart(example)
