@@ -1,5 +1,5 @@
 import ./degrees { Reading }
-import ./moorings { layered, swell, usual_limits }
+import ./moorings { Visitor, layered, swell, usual_limits }
 import ./pictures { Picture, place }
 import ./record { Depth, Heading, Record }
 
@@ -309,6 +309,39 @@ test "a lift is drawn at just the moments that have a profile and a working sens
       moment >= (first_profile else 160) and record.row(moment).any(cell => cell is not none)
     expect picture.has_line_near(F64(moment)) == is_measured
   }
+}
+
+const excuse = "No lift is drawn"
+
+test "however far some sensors hang from the rest, a chart has no false waves, and says why if it has none" {
+  set_time_limit(120s)
+
+  // The string is 23 units tall, and its waves are 3.
+  var record = moorings.wavy(24, 300)
+  (unit, top) = (each(100, 1_000), 2_000_000)
+  for at, edit sensor in record.heading.sensors { sensor.depth = Depth(top + at * unit) }
+
+  (gap, is_below, minutes) = (each(10, 22, 30, 60, 120, 480), each(true, false), each(300, 150))
+  for nth in 1..=each(1, 3) {
+    depth = Depth(top + unit * if is_below { 23 + nth * gap } else { -nth * gap })
+    record = moorings.with_visitor(record, Visitor { depth, start: 0, minutes })
+  }
+
+  contents = archive.unpack(archive.pack(record, usual_limits, 100))
+  svg = draw(contents, none, none) else panic("there are moments")
+  picture = pictures.read(svg)
+  reach = F64(10 * unit) / 1000.0
+  var is_any_hidden = false
+  for moment, coded in contents.movement.lifts {
+    if picture.line_at(F64(moment)) is some((crest, trough)) {
+      expect place(picture.lifts, reach) <= crest and trough <= place(picture.lifts, -reach)
+    }
+
+    if coded is not none and not picture.has_line_near(F64(moment)) { is_any_hidden = true }
+  }
+
+  expect svg.contains(excuse) == is_any_hidden
+  expect gap > 22 or not is_any_hidden
 }
 
 test "a triangle marks the time of each new profile that's in the range" {
