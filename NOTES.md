@@ -41,6 +41,7 @@ None.
 - Two runs that save to one name at the same instant don't shut each other out. Without `--force`, the file is looked at before the input is read and again before it's written, and a new name once more when the output is complete. What another program saves there after the last look is replaced.
 - The shell's own `>` and `>>` aren't checked, but `-o /dev/stdout` needs `--force` if it leads to a file that has something in it.
 - The chart's layers are drawn from the restored readings, and its lift from the stored displacements. The lift is measured from the profile in use, so it may jump at a new one. It's averaged over that profile's depths, and is blank before the first profile and while no sensor there works.
+- A profile's lift isn't drawn if its string has a wide gap, as README.md defines that. It goes by the different depths that have a reading in the block where the profile begins, and one depth alone has no gap. The middle half leaves out a quarter of them at each end, rounded down. In an archive from before profiles had their own depths, the stretch to a failed top or bottom sensor is a gap too.
 - The layers show each column's mean, and the strip below them marks each column that holds a reading above the threshold. A column between two moments holds none, so it has no mark even if its blended water is orange.
 - A chart that has only one time stretches it over every column, so a hot reading then marks the whole strip.
 - Where sensors share a depth, the chart shows the warmest that works. It reaches from the top to the bottom sensor that ever works, so a dead one beyond those isn't shown.

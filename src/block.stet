@@ -188,8 +188,8 @@ fn Coder.write(edit self, moments: Moments, new_profile: Profile?) -> List<u8> {
 
 // How the coder saw the water move. `lifts` has a number for each moment, which is how far the
 // water in its profile's span had risen, in meters, or none with no profile or no working sensor
-// there. `renewals` are the moments at which new profiles begin.
-pub data Movement { lifts: List<F64?> = [], renewals: List<Int> = [] }
+// there. `renewals` are the moments at which new profiles begin, and `spans` has the span of each.
+pub data Movement { lifts: List<F64?> = [], renewals: List<Int> = [], spans: List<Span> = [] }
 
 // Appends the block's moments to `record` and `movement`.
 pub fn Coder.read(
@@ -207,6 +207,7 @@ pub fn Coder.read(
     span = @shared_span else Span.read(edit decoder)
     @adopt(Profile.read(edit decoder, span))
     movement.renewals.push(record.times.size)
+    movement.spans.push(span)
   }
 
   stations = @stations()

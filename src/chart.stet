@@ -182,6 +182,17 @@ fn draw_lift(edit svg: Text, slices: Slices) -> Panel {
     "start",
     "How far waves lifted the profile, averaged over the string. The line stops with no profile or no working sensor. A triangle marks each new profile.",
   )
+
+  if slices.hides_lift {
+    label(
+      edit svg,
+      left,
+      F64(panel.top + panel.height + 35),
+      "start",
+      "No lift is drawn where a gap between sensors is over twice as tall as the middle half of them, since such a gap gives false waves.",
+    )
+  }
+
   panel
 }
 

@@ -344,6 +344,18 @@ test "however far some sensors hang from the rest, a chart has no false waves, a
   expect gap > 22 or not is_any_hidden
 }
 
+test "a lift is only excused in the times that lack it, below their labels and on the page" {
+  visitor = Visitor { depth: 60_000, start: 0, minutes: 100 }
+  record = moorings.with_visitor(moorings.changing(24, 400, 200), visitor)
+  contents = archive.unpack(archive.pack(record, usual_limits, 100))
+  expect not (draw(contents, 200 * minute, none) else panic("there are moments")).contains(excuse)
+
+  svg = draw(contents, none, none) else panic("there are moments")
+  expect svg.contains("y='740.0' text-anchor='middle'>0<") and svg.contains(" height=\"760\"")
+  expect svg.contains("y='755.0' text-anchor='start'>{excuse}")
+  expect pictures.read(svg).line_at(50.0) is none and pictures.read(svg).line_at(250.0) is not none
+}
+
 test "a triangle marks the time of each new profile that's in the range" {
   record = moorings.changing(24, 400, 200)
   (from, renewals) = each((0, [0, 200][..]), (150, [200][..]))

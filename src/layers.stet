@@ -1,7 +1,8 @@
 // Reduces an archive to what a chart shows: a column of water for each slice of time.
 import ./archive { Contents }
 import ./degrees { ticks_per_degree }
-import ./record { Record }
+import ./profile { Span }
+import ./record { Depth, Record, working_depths }
 import ./stamps { Stamp }
 
 // In meters.
@@ -18,6 +19,7 @@ pub fn Column.warmest(self, sensors: [Int]) -> F64? {
 
 // A column is none where nothing was recorded. `is_averaged` says that some moments share one.
 // `hot` says whether each column holds a reading above the threshold, whatever its mean.
+// `hides_lift` says that some moment's lift is left out, because its profile has a wide gap.
 pub data Slices {
   start: Stamp,
   end: Stamp,
@@ -25,6 +27,7 @@ pub data Slices {
   is_averaged: Bool,
   columns: List<Column?>,
   hot: List<Bool>,
+  hides_lift: Bool,
 }
 
 type Totals { sums: List<F64>, counts: List<Int>, lifts: Lifts? = none, last: Stamp }
@@ -54,9 +57,11 @@ pub fn slices(contents: Contents, from: Stamp?, to: Stamp?, width: Size) -> Slic
   end = try times.last()
 
   sensor_count = record.heading.sensors.size
-  var totals = List<Totals?>.filled(width, none)
+  lifts = sound_lifts(contents)
+  var totals = List<Totals?>.filled(width, none), hides_lift = false
   for moment, stamp in record.times {
     if not (start <= stamp <= end) { continue }
+    if lifts[moment] is none and contents.movement.lifts[moment] is not none { hides_lift = true }
     x = column_at(stamp, start, end, width)
     var total = totals[x].take() else Totals {
       sums: List.filled(sensor_count, 0.0),
@@ -64,7 +69,7 @@ pub fn slices(contents: Contents, from: Stamp?, to: Stamp?, width: Size) -> Slic
       last: stamp,
     }
 
-    total.add(stamp, contents.movement.lifts[moment], record.row(moment))
+    total.add(stamp, lifts[moment], record.row(moment))
     totals[x] = total
   }
 
@@ -76,7 +81,7 @@ pub fn slices(contents: Contents, from: Stamp?, to: Stamp?, width: Size) -> Slic
 
   is_averaged = totals.count(total => total is not none) < times.size
   hot = hot_columns(record, contents.header.limits.threshold, start, end, width)
-  Slices { start, end, moment_count: times.size, is_averaged, columns, hot }
+  Slices { start, end, moment_count: times.size, is_averaged, columns, hot, hides_lift }
 }
 
 spec fn has_heat(record: Record, moment: Int, threshold: Int) -> Bool {
@@ -123,6 +128,36 @@ fn hot_columns(
 
   // A single time fills every column.
   if start == end { List.filled(width, hot[column_at(start, start, end, width)]) } else { hot }
+}
+
+// Returns each moment's lift, unless its profile was learned from a string with a wide gap.
+fn sound_lifts(contents: Contents) -> List<F64?> {
+  (record, movement) = (contents.record, contents.movement)
+  var lifts = copy movement.lifts
+  for nth, start in movement.renewals {
+    learned_from = record.rows(start, min(start + contents.header.block_size, lifts.size))
+    if has_wide_gap(movement.spans[nth], working_depths(record.heading.sensors, learned_from)) {
+      lifts[start..(movement.renewals.get(nth + 1) else lifts.size)].fill(none)
+    }
+  }
+
+  lifts
+}
+
+// Whether some of the span that has no sensor is over twice as tall as the middle half of the
+// sensors. The lift is a mean over the whole span, and nothing holds it to the water in such a gap.
+fn has_wide_gap(span: Span, working: [Depth]) -> Bool {
+  var depths = working.sorted()
+  depths.dedup()
+  if depths.size < 2 { return false }
+
+  quarter = depths.size / 4
+  limit = 2 * (depths[depths.size - 1 - quarter] - depths[quarter])
+
+  // In an older archive, the span may reach to a sensor that had failed.
+  depths[0] - span.top > limit
+    or span.top + span.height - depths[depths.size - 1] > limit
+    or any at in 1..depths.size { depths[at] - depths[at - 1] > limit }
 }
 
 // How far a time is from `start` to `end`.
