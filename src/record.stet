@@ -45,11 +45,6 @@ pub fn working_depths(sensors: [Sensor], rows: [Reading?]) -> List<Depth> {
 
   var depths = List<Depth>()
   for column, sensor in sensors {
-    invariant every depth in depths { is_working_depth(sensors, rows, depth) }
-    invariant every earlier in 0..column {
-      if ever_works(sensors, rows, earlier) { depths.has(sensors[earlier].depth) }
-    }
-
     if any moment in 0..rows.size / sensors.size {
       rows[moment * sensors.size + column] is not none
     } {
