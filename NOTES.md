@@ -28,7 +28,7 @@ None.
 - An empty column can tip a close trial, and so change the other readings within their limits.
 - A reading is from -50 to 150 degrees. Any other number is refused unless `--missing` names it, so that a logger's -999 is never taken for water.
 - Readings come back with as many decimal places as the longest had, up to `--places`, which is from 0 to 7, and is 7 if it isn't given. Zeros at a reading's end count as places, and a missing cell has none. If no reading has more, the option doesn't change the archive. Zero never has a minus sign.
-- Rounding counts toward the tolerance, and `info` and `heat` go by the whole tolerance that was asked for. `pack` refuses a table, with exit code 1, exactly when some reading has no number with `--places` places within the tolerance and on its side of the threshold. The message names a reading that equals the threshold, or else the one that has to move furthest and the least tolerance that will do.
+- Rounding counts toward the tolerance, and `info` and `heat` go by the whole tolerance that was asked for. `--places` refuses a table, with exit code 1, exactly when some reading has no number with that many places within the tolerance and on its side of the threshold. The message names a reading that equals the threshold, or else the one that has to move furthest and the least tolerance that will do.
 - `--places` is only for readings. Times, headings, the limits and `heat`'s figures keep their digits, and a `--missing` code is matched before any rounding.
 - The tolerance and the threshold have no defaults, and at most 6 decimal places.
 - A `--missing` code that's a plain decimal names every cell of the same value, so 85 also names +085.00, and 0 names -0.00. Any other code has to match exactly, apart from the spaces and quotes around it. Each `--missing` names one code, so one with a comma is refused.

@@ -1,4 +1,4 @@
-// Codes a run of moments as one string of bytes, which may begin with a new profile.
+// Codes a run of moments as one string of bytes, which may begin with a new profile and its span.
 //
 // Each moment has its time, which sensors work, a displacement if there's a profile yet, and then a
 // correction for each reading.
