@@ -1,4 +1,4 @@
-// The command line, and all of the program's input and output.
+// Runs each command, and does all of the program's input and output.
 import cli
 import io
 import streams
@@ -9,82 +9,12 @@ import ./correction { Limits, Threshold, Tolerance }
 import ./degrees { Places, Reading, max_places }
 import ./heat
 import ./numerals { compare }
+import ./options { BaseDegrees, Charting, Command, Heating, Output, Packing }
 import ./record { Heading, Record, are_multiples }
 import ./rounding { Obstacle }
 import ./sheet
 import ./stamps { Stamp }
 import ./stress { Gauge, Period }
-
-// Compresses a string of thermometers as one temperature profile, lifted and lowered by waves.
-type Command =
-  | pack(readings: cli.FileOrDash, Packing)   // compress a CSV table of temperatures
-  | unpack(archive: cli.FileOrDash, Output)   // restore the table
-  | chart(archive: cli.FileOrDash, Charting)  // draw the layers' movement as SVG
-  | heat(archive: cli.FileOrDash, Heating)    // report the heat stress at each depth as CSV
-  | info(archive: cli.FileOrDash)             // say what an archive holds, and within what limits
-
-// This has one place fewer than a tick, so a threshold is an even number of ticks.
-type Degrees = Decimal(6)
-type ToleranceDegrees = Degrees where 0 <= it <= 150, "has to be from 0 to 150"
-type ThresholdDegrees = Degrees where -50 < it < 150, "has to be above -50 and below 150"
-
-data Packing {
-  out: cli.File,                // where to save the archive
-  tolerance: ToleranceDegrees,  // how far a restored reading may be from the original
-  threshold: ThresholdDegrees,  // the heat-stress temperature, which no reading may cross
-  places: Places = max_places,  // the most decimal places to restore a reading with
-  missing: List<sheet.Code>,    // a cell that marks a failed sensor, such as -999
-  force: Bool,                  // replace an output file that has something in it
-}
-
-data Output {
-  out: cli.File?,  // where to save it, in place of standard output
-  force: Bool,     // replace an output file that has something in it
-}
-
-const standard_output = Output { out: none, force: false }
-
-data Charting {
-  out: cli.File?,  // where to save it, in place of standard output
-  from: Text?,     // the first time to show
-  to: Text?,       // the last time to show
-  force: Bool,     // replace an output file that has something in it
-}
-
-type BaseDegrees = Degrees where -50 <= it < 150, "has to be from -50 up to the archive's threshold"
-type Seconds = Decimal(6)
-type IntervalSeconds = Seconds where it > 0, "has to be above 0"
-
-data Heating {
-  out: cli.File?,              // where to save it, in place of standard output
-  from: Text?,                 // the instant to count from
-  to: Text?,                   // the instant to count up to
-  daily: Bool,                 // give each day its own rows, and add degree-weeks
-  base: BaseDegrees?,          // where degree-hours are measured from, in place of the threshold
-  interval: IntervalSeconds?,  // the usual time between readings, in place of each sensor's median
-  force: Bool,                 // replace an output file that has something in it
-}
-
-Command is cli.Cli
-
-Packing is cli.Cli {
-  out as "-o --out"
-  tolerance as "--tolerance DEGREES"
-  threshold as "--threshold DEGREES"
-  places as "--places N"
-  missing as "--missing CODE"
-}
-
-Output is cli.Cli { out as "-o --out" }
-Charting is cli.Cli { out as "-o --out", from as "--from TIME", to as "--to TIME" }
-
-Heating is cli.Cli {
-  out as "-o --out"
-  from as "--from TIME"
-  to as "--to TIME"
-  base as "--base DEGREES"
-  interval as "--interval SECONDS"
-}
 
 table Blame   | exit_code: u8 {
   bad_input   | 1
@@ -134,23 +64,23 @@ fn main() -> u8 {
 }
 
 fn run(command: Command) fails Failure {
+  output = command.output()
   match command {
-    :pack(readings, packing) => pack(readings, packing)
-    :unpack(file, output) => {
+    :pack(readings, packing) => pack(readings, packing, output)
+    :unpack(file, _) => {
       contents = open_archive(file, output)
       emit(output, add => sheet.write(contents.record, add))
     }
-    :chart(file, charting) => draw_chart(file, charting)
-    :heat(file, heating) => report_heat(file, heating)
+    :chart(file, charting) => draw_chart(file, charting, output)
+    :heat(file, heating) => report_heat(file, heating, output)
     :info(file) => {
-      contents = open_archive(file, standard_output)
-      emit(standard_output, add => add(describe(contents)))
+      contents = open_archive(file, output)
+      emit(output, add => add(describe(contents)))
     }
   }
 }
 
-fn pack(file: cli.FileOrDash, packing: Packing) fails Failure {
-  output = Output { out: packing.out, force: packing.force }
+fn pack(file: cli.FileOrDash, packing: Packing, output: Output) fails Failure {
   (input, unended_line) = read_sheet(file, output, packing.missing)
   packed = pack_table(input, packing)
   emit(output, add => add(packed))
@@ -234,8 +164,7 @@ fn name_reading(record: Record, at: Int) -> Text {
   "the reading of '{sensors[at % sensors.size].name}' at {time}"
 }
 
-fn draw_chart(file: cli.FileOrDash, charting: Charting) fails Failure {
-  output = Output { out: charting.out, force: charting.force }
+fn draw_chart(file: cli.FileOrDash, charting: Charting, output: Output) fails Failure {
   contents = open_archive(file, output)
   style = contents.record.heading.time_style
   svg = chart.draw(contents, read_time(charting.from, style), read_time(charting.to, style))
@@ -243,8 +172,7 @@ fn draw_chart(file: cli.FileOrDash, charting: Charting) fails Failure {
   emit(output, add => add(svg))
 }
 
-fn report_heat(file: cli.FileOrDash, heating: Heating) fails Failure {
-  output = Output { out: heating.out, force: heating.force }
+fn report_heat(file: cli.FileOrDash, heating: Heating, output: Output) fails Failure {
   contents = open_archive(file, output)
   style = contents.record.heading.time_style
   query = heat.Query {
