@@ -160,3 +160,20 @@ type Exact = Decimal(7)
 
 // Writes a number of ticks in degrees, with no more places than it needs.
 pub fn text(ticks: Int) -> Text { Exact.units(ticks).text().without_trailing_zeros() }
+
+// What an option gives. It has one place fewer than a tick, so it's an even number of ticks.
+pub type Degrees = Decimal(6)
+const option_unit = unit(6)
+
+pub fn to_ticks(option: Degrees) -> Int {
+  require -50 <= option <= 150
+
+  option.units * option_unit
+}
+
+// Returns the least that an option can give, in ticks, that's no less than `ticks`.
+pub fn round_up_to_option(ticks: Int) -> Int {
+  require 0 <= ticks <= warmest - coldest
+
+  ticks.round_up(option_unit)
+}

@@ -35,3 +35,8 @@ test "what's written reads back the same" (fine: Reading, places: Places) {
   reading = Reading(Int(fine) / unit(places) * unit(places))
   expect parse(text_of(reading, places)) == Parsed { reading, places, is_rounded: false }
 }
+
+test "an option is a whole number of ticks, and ticks round up to one" {
+  expect to_ticks(29.5) == 295_000_000 and to_ticks(-0.000001) == -10
+  expect [0, 1, 9, 10, 11].map(ticks => round_up_to_option(ticks)) == [0, 10, 10, 10, 20]
+}

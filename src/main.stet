@@ -91,7 +91,8 @@ fn pack(file: cli.FileOrDash, packing: Packing, output: Output) fails Failure {
 }
 
 // The promise to the user: how a restored reading compares with the text of its cell, and with the
-// limits on the command line.
+// limits on the command line. It turns their millionths into ticks by itself, so that a slip in
+// `to_ticks` can't change the promise too.
 spec fn keeps_promise(restored: Int, cell: [u8], packing: Packing) -> Bool {
   (tolerance, threshold) = (packing.tolerance.units * 10, packing.threshold.units * 10)
   compare(cell, restored - tolerance) >= 0
@@ -127,12 +128,12 @@ fn pack_table(input: sheet.Table, packing: Packing) -> List<u8> fails Failure {
   // tolerance. With fewer places it needn't: a restored reading and the tolerance are both even, so
   // an odd tick that's within the tolerance has one to spare.
   set_aside = Int(input.is_rounded and packing.places == max_places)
-  tolerance = Tolerance.of(packing.tolerance.units * 10 - set_aside) else fail Failure {
+  tolerance = Tolerance.of(degrees.to_ticks(packing.tolerance) - set_aside) else fail Failure {
     blame: :bad_input,
     message: "some readings have more than 7 decimal places, so the tolerance can't be 0",
   }
 
-  limits = Limits { tolerance, threshold: Threshold(packing.threshold.units * 10) }
+  limits = Limits { tolerance, threshold: Threshold(degrees.to_ticks(packing.threshold)) }
   archive.pack(input.record, limits, archive.usual_block_size, packing.places) catch e {
     fail match e {
       Obstacle(obstacle) => Failure {
@@ -152,7 +153,7 @@ fn explain(obstacle: Obstacle, record: Record) -> Text {
     :on_threshold(at) =>
       "{name_reading(record, at)} can't stay equal to the threshold, which has more places"
     :too_far(at, distance) => {
-      needed = degrees.text(distance.round_up(10))
+      needed = degrees.text(degrees.round_up_to_option(distance))
       "{name_reading(record, at)} needs a tolerance of {needed} to be rounded on its side of the threshold"
     }
   }
@@ -198,7 +199,7 @@ fn read_gauge(stored: Limits, option: BaseDegrees?) -> Gauge fails Failure {
     result.limits.threshold == stored.threshold and result.limits.tolerance >= stored.tolerance
   }
 
-  base = option.map(given => given.units * 10) else stored.threshold
+  base = option.map(given => degrees.to_ticks(given)) else stored.threshold
   if base > stored.threshold {
     fail Failure {
       blame: :bad_command,
@@ -210,7 +211,7 @@ fn read_gauge(stored: Limits, option: BaseDegrees?) -> Gauge fails Failure {
 }
 
 // This puts back the tick that `pack_table` may have set aside for rounding.
-fn asked_tolerance(stored: Limits) -> Tolerance { stored.tolerance.round_up(10) }
+fn asked_tolerance(stored: Limits) -> Tolerance { degrees.round_up_to_option(stored.tolerance) }
 
 fn describe(contents: Contents) -> Text {
   (header, record) = (contents.header, contents.record)

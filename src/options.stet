@@ -1,6 +1,6 @@
 // The command line: each command, its options and their help.
 import cli
-import ./degrees { Places, max_places }
+import ./degrees { Degrees, Places, max_places }
 import ./sheet
 
 // Compresses a string of thermometers as one temperature profile, lifted and lowered by waves.
@@ -11,8 +11,6 @@ pub type Command =
   | heat(archive: cli.FileOrDash, Heating)    // report the heat stress at each depth as CSV
   | info(archive: cli.FileOrDash)             // say what an archive holds, and within what limits
 
-// This has one place fewer than a tick, so a threshold is an even number of ticks.
-type Degrees = Decimal(6)
 type ToleranceDegrees = Degrees where 0 <= it <= 150, "has to be from 0 to 150"
 type ThresholdDegrees = Degrees where -50 < it < 150, "has to be above -50 and below 150"
 
