@@ -3,15 +3,14 @@ import cli
 import io
 import streams
 import system
-import ./archive { BlockSize, Contents }
+import ./archive { Contents }
 import ./chart
-import ./correction { Limits, Threshold, Tolerance }
-import ./degrees { Places, Reading, max_places }
+import ./correction { Limits }
+import ./degrees { Reading }
 import ./heat
-import ./numerals { compare }
+import ./info
 import ./options { BaseDegrees, Charting, Command, Heating, Output, Packing }
-import ./record { Heading, Record, are_multiples }
-import ./rounding { Obstacle }
+import ./promise
 import ./sheet
 import ./stamps { Stamp }
 import ./stress { Gauge, Period }
@@ -75,94 +74,28 @@ fn run(command: Command) fails Failure {
     :heat(file, heating) => report_heat(file, heating, output)
     :info(file) => {
       contents = open_archive(file, output)
-      emit(output, add => add(describe(contents)))
+      emit(output, add => add(info.report(contents)))
     }
   }
 }
 
 fn pack(file: cli.FileOrDash, packing: Packing, output: Output) fails Failure {
   (input, unended_line) = read_sheet(file, output, packing.missing)
-  packed = pack_table(input, packing)
-  emit(output, add => add(packed))
-  if unended_line is some(number) {
-    name = system.unquoted_line(file.text())
-    Log.line("reefcoder: {name}: line {number} has no line ending, and may have been cut off")
-  }
-}
-
-// The promise to the user: how a restored reading compares with the text of its cell, and with the
-// limits on the command line. It turns their millionths into ticks by itself, so that a slip in
-// `to_ticks` can't change the promise too.
-spec fn keeps_promise(restored: Int, cell: [u8], packing: Packing) -> Bool {
-  (tolerance, threshold) = (packing.tolerance.units * 10, packing.threshold.units * 10)
-  compare(cell, restored - tolerance) >= 0
-    and compare(cell, restored + tolerance) <= 0
-    and (restored > threshold) == (compare(cell, threshold) > 0)
-    and (restored < threshold) == (compare(cell, threshold) < 0)
-}
-
-fn pack_table(input: sheet.Table, packing: Packing) -> List<u8> fails Failure {
-  claim if succeeds {
-    restored = archive.unpack(result).record.readings
-    restored.size == input.cells.size and every at in 0..restored.size {
-      match (restored[at], input.cells[at]) {
-        (some(reading), some(cell)) => keeps_promise(reading, cell, packing)
-        (none, none) => true
-        else => false
-      }
-    }
-  }
-
-  claim if succeeds {
-    restored = archive.unpack(result).record
-    (heading, places) = (input.record.heading, min(input.record.heading.places, packing.places))
-    restored.times == input.record.times and restored.heading == Heading { ..heading, places }
-  }
-
-  // No restored reading has a digit beyond --places.
-  claim if succeeds {
-    are_multiples(archive.unpack(result).record.readings, degrees.unit(packing.places))
-  }
-
-  // Rounding moved some readings by less than a tick, to an odd one, which comes out of the
-  // tolerance. With fewer places it needn't: a restored reading and the tolerance are both even, so
-  // an odd tick that's within the tolerance has one to spare.
-  set_aside = Int(input.is_rounded and packing.places == max_places)
-  tolerance = Tolerance.of(degrees.to_ticks(packing.tolerance) - set_aside) else fail Failure {
-    blame: :bad_input,
-    message: "some readings have more than 7 decimal places, so the tolerance can't be 0",
-  }
-
-  limits = Limits { tolerance, threshold: Threshold(degrees.to_ticks(packing.threshold)) }
-  archive.pack(input.record, limits, archive.usual_block_size, packing.places) catch e {
+  packed = promise.pack_table(input, packing) catch e {
     fail match e {
-      Obstacle(obstacle) => Failure {
-        blame: :bad_input,
-        message: "with --places {packing.places}, {explain(obstacle, input.record)}",
-      }
+      promise.Unkeepable(reason) => Failure { blame: :bad_input, message: reason.message }
       archive.FailedCheck(_) => Failure {
         blame: :bug,
         message: "the archive failed its check, so nothing was saved",
       }
     }
   }
-}
 
-fn explain(obstacle: Obstacle, record: Record) -> Text {
-  match obstacle {
-    :on_threshold(at) =>
-      "{name_reading(record, at)} can't stay equal to the threshold, which has more places"
-    :too_far(at, distance) => {
-      needed = degrees.text(degrees.round_up_to_option(distance))
-      "{name_reading(record, at)} needs a tolerance of {needed} to be rounded on its side of the threshold"
-    }
+  emit(output, add => add(packed))
+  if unended_line is some(number) {
+    name = system.unquoted_line(file.text())
+    Log.line("reefcoder: {name}: line {number} has no line ending, and may have been cut off")
   }
-}
-
-fn name_reading(record: Record, at: Int) -> Text {
-  sensors = record.heading.sensors
-  time = stamps.text(record.times[at / sensors.size], record.heading.time_style)
-  "the reading of '{sensors[at % sensors.size].name}' at {time}"
 }
 
 fn draw_chart(file: cli.FileOrDash, charting: Charting, output: Output) fails Failure {
@@ -207,27 +140,7 @@ fn read_gauge(stored: Limits, option: BaseDegrees?) -> Gauge fails Failure {
     }
   }
 
-  Gauge { limits: Limits { ..stored, tolerance: asked_tolerance(stored) }, base: Reading(base) }
-}
-
-// This puts back the tick that `pack_table` may have set aside for rounding.
-fn asked_tolerance(stored: Limits) -> Tolerance { degrees.round_up_to_option(stored.tolerance) }
-
-fn describe(contents: Contents) -> Text {
-  (header, record) = (contents.header, contents.record)
-  missing = record.readings.count(cell => cell is none)
-  hot = record.readings.count(cell => cell is some(reading) and reading > header.limits.threshold)
-  """
-    sensors    {header.heading.sensors.size}
-    moments    {header.moment_count}
-    readings   {record.readings.size - missing}
-    missing    {missing}
-    tolerance  {degrees.text(asked_tolerance(header.limits))}
-    threshold  {degrees.text(header.limits.threshold)}
-    above it   {hot}
-    profiles   {contents.movement.renewals.size}
-
-    """
+  Gauge { limits: promise.asked_limits(stored), base: Reading(base) }
 }
 
 fn read_time(option: Text?, style: stamps.Style) -> Stamp? fails Failure {

@@ -2,12 +2,31 @@
 import ./correction { Limits, Threshold, Tolerance, is_faithful }
 import ./degrees { Places, Reading }
 import ./record { Heading, Record }
+import ./stamps
 
 // `margin` is the furthest that any reading moved, which is that much of the tolerance used up.
 pub data Rounded { record: Record, margin: Tolerance }
 
 // `at` is a position in the record's readings, and `distance` is in ticks.
 pub type Obstacle = on_threshold(at: Int) | too_far(at: Int, distance: Int)
+
+// Says, for the user, why that record can't be rounded.
+pub fn Obstacle.explain(self, record: Record) -> Text {
+  match self {
+    :on_threshold(at) =>
+      "{name_reading(record, at)} can't stay equal to the threshold, which has more places"
+    :too_far(at, distance) => {
+      needed = degrees.text(degrees.round_up_to_option(distance))
+      "{name_reading(record, at)} needs a tolerance of {needed} to be rounded on its side of the threshold"
+    }
+  }
+}
+
+fn name_reading(record: Record, at: Int) -> Text {
+  sensors = record.heading.sensors
+  time = stamps.text(record.times[at / sensors.size], record.heading.time_style)
+  "the reading of '{sensors[at % sensors.size].name}' at {time}"
+}
 
 // Fails with the first reading that no tolerance would help, or else the one that moves furthest.
 pub fn round(record: Record, limits: Limits, places: Places) -> Rounded fails Obstacle {
