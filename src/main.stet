@@ -206,7 +206,7 @@ fn open_input(input: cli.FileOrDash, output: Output, kind: InputKind) -> io.Read
       fail Failure { blame: :bad_command, message }
     }
 
-    _ = check_unfilled(output)
+    refuse_if_filled(look_at(output))
     reader
   } catch io.Error(reason) {
     fail Failure { blame: :bad_command, message: "{reason}" }
@@ -239,32 +239,36 @@ fn objection(source: io.Stat?, out: cli.File?, kind: InputKind) -> Text? fails i
   "--out would replace a file that the piped input may have come from. If it didn't, remove that file first"
 }
 
-// Refuses to replace a file that has something in it, unless that's forced. Returns whether it
-// found the name free.
-fn check_unfilled(output: Output) -> Bool fails Failure | io.Error {
-  file = output.out else return false
-  if output.force { return false }
+// What an output would take the place of. With --force, anything is replaceable.
+type Target = free_name | replaceable | filled(name: Text)
 
-  target = io.stat(file.path()) else return true
-  if target.kind is :file and target.size > 0 {
+fn look_at(output: Output) -> Target fails io.Error {
+  file = output.out else return :replaceable
+  if output.force { return :replaceable }
+
+  found = io.stat(file.path()) else return :free_name
+  if found.kind is :file and found.size > 0 { :filled(file.text()) } else { :replaceable }
+}
+
+fn refuse_if_filled(target: Target) fails Failure {
+  if target is :filled(name) {
     fail Failure {
       blame: :bad_command,
-      message: "{file.text()} already has something in it. To replace it, use --force",
+      message: "{name} already has something in it. To replace it, use --force",
     }
   }
-
-  false
 }
 
 fn emit(output: Output, fill: fn(fn([u8]) fails io.Error) fails io.Error) fails Failure {
   {
     // Another program may have filled the file while the input was read, or may while this writes.
-    is_new = check_unfilled(output)
+    target = look_at(output)
+    refuse_if_filled(target)
     io.save_or_print(output.out?.path(), add => {
       fill(add)
 
       // A file that was there may be written in place, as /dev/stdout is, and so be full by now.
-      if is_new { _ = check_unfilled(output) }
+      if target is :free_name { refuse_if_filled(look_at(output)) }
     })
   } catch io.Error(e) {
     fail Failure { blame: :lost_output, message: "couldn't write the output: {e}" }
