@@ -1,4 +1,4 @@
-import ./moorings { Visitor, layered, swell, usual_limits }
+import ./moorings { Visitor, layered, renewed_at, swell, usual_limits }
 import ./range_coder
 import ./record { Depth, Sensor }
 import ./sheet
@@ -181,9 +181,7 @@ test "a forged archive doesn't crash the reader" {
   }
 }
 
-fn renewals(record: Record) -> List<Int> {
-  unpack(pack(record, usual_limits, 100)).movement.renewals
-}
+fn renewals(record: Record) -> List<Int> { renewed_at(unpack(pack(record, usual_limits, 100))) }
 
 test "steady water needs one profile, however it's moved" {
   expect renewals(moorings.wavy(24, 400)) == [0]
@@ -238,7 +236,7 @@ test "a dead sensor changes nothing else, wherever it hangs" {
 
   plain = unpack(pack(working, usual_limits, 120))
   other = unpack(pack(with_dead, usual_limits, 120))
-  expect other.movement == plain.movement and plain.movement.renewals == [0]
+  expect other.movement == plain.movement and renewed_at(plain) == [0]
   expect other.record.readings.filter(cell => cell is not none) == plain.record.readings
 }
 
@@ -255,7 +253,7 @@ test "waves get a profile even if every other row is blank" {
     if minute % 2 == 0 { none } else { layered(depth + swell(minute)) }
   })
 
-  expect unpack(pack(record, usual_limits, usual_block_size)).movement.renewals == [0]
+  expect renewed_at(unpack(pack(record, usual_limits, usual_block_size))) == [0]
 }
 
 // A plain coder, with no profile. It corrects each sensor's last reading.

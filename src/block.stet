@@ -188,8 +188,11 @@ fn Coder.write(edit self, moments: Moments, new_profile: Profile?) -> List<u8> {
 
 // How the coder saw the water move. `lifts` has a number for each moment, which is how far the
 // water in its profile's span had risen, in meters, or none with no profile or no working sensor
-// there. `renewals` are the moments at which new profiles begin, and `spans` has the span of each.
-pub data Movement { lifts: List<F64?> = [], renewals: List<Int> = [], spans: List<Span> = [] }
+// there.
+pub data Movement { lifts: List<F64?> = [], renewals: List<Renewal> = [] }
+
+// A new profile: the moment at which it begins, and the depths that it's spread over.
+pub data Renewal { moment: Int, span: Span }
 
 // Appends the block's moments to `record` and `movement`.
 pub fn Coder.read(
@@ -206,8 +209,7 @@ pub fn Coder.read(
   if decoder.bit(edit @has_profile_odds) {
     span = @shared_span else Span.read(edit decoder)
     @adopt(Profile.read(edit decoder, span))
-    movement.renewals.push(record.times.size)
-    movement.spans.push(span)
+    movement.renewals.push(Renewal { moment: record.times.size, span })
   }
 
   stations = @stations()

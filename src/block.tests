@@ -1,5 +1,5 @@
 import ./archive
-import ./moorings { Visitor, layered, swell, usual_limits }
+import ./moorings { Visitor, layered, renewed_at, swell, usual_limits }
 import ./profile { at_rest }
 
 // Returns how many bytes a new profile would save in each block, when each block is coded the
@@ -29,7 +29,7 @@ test "an archive has a new profile in just the blocks where that saves a byte or
       contents = archive.unpack(archive.pack(record, usual_limits, 60))
       saved = savings(record, contents.header.span, 60)
       expect saved[0] > 0
-      expect contents.movement.renewals == if saved[1] > 0 { [0, 60][..] } else { [0][..] }
+      expect renewed_at(contents) == if saved[1] > 0 { [0, 60][..] } else { [0][..] }
       if saved[1].abs() <= 1 { close_calls.add(saved[1]) }
     }
   }
@@ -92,7 +92,7 @@ test "a sensor has no say in a profile that's learned while it's failed, whereve
   expect learned_from_third_block(record) == learned_from_third_block(plain)
 
   contents = archive.unpack(archive.pack(record, usual_limits, 100))
-  expect contents.movement.renewals.has(200)
+  expect renewed_at(contents).has(200)
   for minute in 200..300 {
     expect contents.movement.lifts[minute] is some(lift) and (lift - swell(minute)).abs() < 0.5
   }

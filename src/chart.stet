@@ -198,8 +198,8 @@ fn draw_lift(edit svg: Text, slices: Slices) -> Panel {
 
 fn draw_renewals(edit svg: Text, contents: Contents, slices: Slices, panel: Panel) {
   var marks = ""
-  for moment in contents.movement.renewals {
-    stamp = contents.record.times[moment]
+  for renewal in contents.movement.renewals {
+    stamp = contents.record.times[renewal.moment]
     if slices.start <= stamp <= slices.end {
       marks.add("M{time_x(slices, stamp)} {panel.top}l-4 -8h8z")
     }

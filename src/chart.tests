@@ -1,5 +1,5 @@
 import ./degrees { Reading }
-import ./moorings { Visitor, layered, swell, usual_limits }
+import ./moorings { Visitor, layered, renewed_at, swell, usual_limits }
 import ./pictures { Picture, place }
 import ./record { Depth, Heading, Record }
 
@@ -303,7 +303,7 @@ test "a lift is drawn at just the moments that have a profile and a working sens
   })
 
   picture = picture_of(record)
-  first_profile = archive.unpack(archive.pack(record, usual_limits, 100)).movement.renewals.first()
+  first_profile = renewed_at(archive.unpack(archive.pack(record, usual_limits, 100))).first()
   for moment in 0..160 {
     is_measured =
       moment >= (first_profile else 160) and record.row(moment).any(cell => cell is not none)

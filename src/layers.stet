@@ -134,10 +134,11 @@ fn hot_columns(
 fn sound_lifts(contents: Contents) -> List<F64?> {
   (record, movement) = (contents.record, contents.movement)
   var lifts = copy movement.lifts
-  for nth, start in movement.renewals {
+  for nth, renewal in movement.renewals {
+    start = renewal.moment
     learned_from = record.rows(start, min(start + contents.header.block_size, lifts.size))
-    if has_wide_gap(movement.spans[nth], working_depths(record.heading.sensors, learned_from)) {
-      lifts[start..(movement.renewals.get(nth + 1) else lifts.size)].fill(none)
+    if has_wide_gap(renewal.span, working_depths(record.heading.sensors, learned_from)) {
+      lifts[start..(movement.renewals.get(nth + 1)?.moment else lifts.size)].fill(none)
     }
   }
 

@@ -1,5 +1,6 @@
 // Made-up records, for other modules' tests.
 import math { tau }
+import ./archive { Contents }
 import ./correction { Limits }
 import ./degrees { Places, Reading }
 import ./record { Depth, Heading, Record, Sensor }
@@ -74,4 +75,9 @@ pub fn with_visitor(record: Record, visitor: Visitor) -> Record {
   }
 
   joined
+}
+
+// The moments at which an archive's profiles begin.
+pub fn renewed_at(contents: Contents) -> List<Int> {
+  contents.movement.renewals.map(renewal => renewal.moment)
 }
