@@ -3,7 +3,7 @@
 //   4 bytes   "REEF"
 //   1 byte    the format's version
 //   a Header, after its size as a varint
-//   4 bytes   from version 2 on: the ticks of tolerance that rounding used up, lowest byte first
+//   4 bytes   if the version has a margin: the ticks that rounding used up, lowest byte first
 //   the blocks, each after its size as a varint. All but the last have `block_size` moments
 //   4 bytes   the CRC-32 of all that's before, lowest byte first
 import bytes { Bytes }
@@ -19,11 +19,22 @@ import ./rounding { Obstacle }
 const magic = "REEF"
 const checksum_size = 4
 
-// An archive is in the earliest version that can hold it. The second adds rounded readings, and in
-// the third each profile has its own span, in place of the header's.
-const first_version = 1
-const rounded_version = 2
-const own_spans_version = 3
+// What each version holds. With a margin, the header is followed by how much of the tolerance went
+// on rounding. With own spans, each profile stores its span, and otherwise all have the header's.
+table Version | byte: u8 | has_margin: Bool | has_own_spans: Bool {
+  first       | 1        | false            | false
+  rounded     | 2        | true             | false
+  own_spans   | 3        | true             | true
+}
+
+fn Version.of_byte(byte: u8) -> Version? { Version.all.first_where(each => each.byte == byte) }
+
+// An archive is in the earliest version that can hold it, so that older programs read all they can.
+fn Version.earliest(needs_margin: Bool, needs_own_spans: Bool) -> Version {
+  Version.all.first_where(each => {
+    (each.has_margin or not needs_margin) and (each.has_own_spans or not needs_own_spans)
+  }) else panic("the latest version holds any archive")
+}
 
 pub const signature_size = magic.size + 1
 
@@ -31,8 +42,8 @@ pub const signature_size = magic.size + 1
 // version after it.
 pub fn has_signature(start: [u8]) -> Bool {
   start.starts_with(magic)
-    and start.get(magic.size) is some(version)
-    and first_version <= version <= own_spans_version
+    and start.get(magic.size) is some(byte)
+    and Version.of_byte(byte) is not none
 }
 
 pub type BlockSize = Size where it >= 1
@@ -41,7 +52,11 @@ pub const usual_block_size = 512
 pub data Header {
   heading: Heading,
   limits: Limits,
+
+  // From the top to the bottom sensor that ever works, which is the chart's axis of depth. It's
+  // every profile's span too, unless the version gives them their own.
   span: Span,
+
   moment_count: Size,
   block_size: BlockSize,
 }
@@ -96,18 +111,11 @@ fn encode(record: Record, limits: Limits, margin: Tolerance, block_size: BlockSi
     block_size,
   }
 
-  version: u8 = if needs_own_spans(record, header) {
-    own_spans_version
-  } else if margin > 0 {
-    rounded_version
-  } else {
-    first_version
-  }
-
+  version = Version.earliest(margin > 0, needs_own_spans(record, header))
   var out = copy magic.bytes
-  out.push(version)
+  out.push(version.byte)
   cursor.put_length_prefixed(edit out, bytes.encode(header))
-  if version >= rounded_version { out.put_le32(u32(margin)) }
+  if version.has_margin { out.put_le32(u32(margin)) }
 
   var coder = header.coder(margin, version)
   for start in 0..record.times.size by block_size {
@@ -152,16 +160,16 @@ pub fn unpack(packed: [u8]) -> Contents fails Refusal {
 
   end = packed.size - checksum_size
   if packed.load_le32(end) != crc.crc32(0, packed[..end]) { fail :damaged }
-  if not has_signature(packed) { fail :unknown_version }
-  decode(packed[signature_size..end], packed[magic.size]) catch _ { fail :damaged }
+  version = Version.of_byte(packed[magic.size]) else fail :unknown_version
+  decode(packed[signature_size..end], version) catch _ { fail :damaged }
 }
 
-fn decode(body: [u8], version: u8) -> Contents {
+fn decode(body: [u8], version: Version) -> Contents {
   claim if succeeds { result.record.is_well_formed() }
 
   var input = cursor.new(body)
   header = bytes.try_decode<Header>(input.length_prefixed()) else fail Refusal.damaged
-  margin = if version >= rounded_version { Int(input.le32()) } else { 0 }
+  margin = if version.has_margin { Int(input.le32()) } else { 0 }
   if margin > header.limits.tolerance { fail Refusal.damaged }
 
   // The record grows as it's decoded, so a false count can't reserve memory.
@@ -181,11 +189,11 @@ fn decode(body: [u8], version: u8) -> Contents {
 }
 
 // The coder has what's left of the tolerance after rounding.
-fn Header.coder(self, margin: Tolerance, version: u8) -> Coder {
+fn Header.coder(self, margin: Tolerance, version: Version) -> Coder {
   require margin <= @limits.tolerance
 
   limits = Limits { ..@limits, tolerance: @limits.tolerance - margin }
-  shared_span: Span? = if version >= own_spans_version { none } else { @span }
+  shared_span: Span? = if version.has_own_spans { none } else { @span }
   Coder.new(Quantizer.new(limits, @heading.places), @heading.sensors, shared_span)
 }
 

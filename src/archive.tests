@@ -148,7 +148,7 @@ fn resealed(take packed: List<u8>) -> List<u8> {
 
 test "a later version is told from damage" {
   var packed = small_archive()
-  packed[magic.size] = own_spans_version + 1
+  packed[magic.size] = Version.own_spans.byte + 1
   expect unpack(resealed(packed)) fails :unknown_version
 }
 
