@@ -9,7 +9,7 @@
 import bytes { Bytes }
 import crc
 import cursor
-import ./block { Coder, Moments, Movement }
+import ./block { Coder, Movement }
 import ./correction { Limits, Quantizer, Tolerance, is_faithful }
 import ./degrees { Places, Reading }
 import ./profile { Span, working_span }
@@ -119,12 +119,7 @@ fn encode(record: Record, limits: Limits, margin: Tolerance, block_size: BlockSi
 
   var coder = header.coder(margin, version)
   for start in 0..record.times.size by block_size {
-    end = min(start + block_size, record.times.size)
-    best = coder.best_trial(Moments {
-      times: record.times[start..end],
-      readings: record.rows(start, end),
-    })
-
+    best = coder.best_trial(record.block(start, block_size))
     cursor.put_length_prefixed(edit out, best.bytes)
     coder = take best.next
   }
@@ -136,7 +131,7 @@ fn encode(record: Record, limits: Limits, margin: Tolerance, block_size: BlockSi
 // Whether the top or the bottom sensor is failed for all of a block in which others work.
 fn needs_own_spans(record: Record, header: Header) -> Bool {
   for start in 0..record.times.size by header.block_size {
-    rows = record.rows(start, min(start + header.block_size, record.times.size))
+    rows = record.block(start, header.block_size).readings
     if rows.any(cell => cell is not none)
         and working_span(record.heading.sensors, rows) != header.span {
       return true

@@ -10,8 +10,7 @@ import ./learning
 import ./mixing { Corrections }
 import ./profile { Displacement, Profile, Span, Station, sample, working_span }
 import ./range_coder { Decoder, Encoder, Odds }
-import ./record { Heading, Record, Sensor }
-import ./stamps { Stamp }
+import ./record { Heading, Moments, Record, Sensor }
 import ./timeline { Impossible, Outages, Times }
 import ./waves { Waves }
 
@@ -40,9 +39,6 @@ pub spec fn Coder.suits(self, heading: Heading) -> Bool {
   @outages.is_working.size == heading.sensors.size
     and @corrections.quantizer.unit == degrees.unit(heading.places)
 }
-
-// `readings` has a row for each time.
-pub data Moments { times: [Stamp], readings: [Reading?] }
 
 // One way to code a block, and the coder that it leaves.
 pub data Trial { bytes: List<u8>, next: Coder }
@@ -88,7 +84,7 @@ fn Coder.learn(self, moments: Moments) -> Profile? {
 
   span = working_span(@sensors, moments.readings)
   var lessons = List<List<Observation>>()
-  for moment in moments.to_learn_from(@sensors.size) {
+  for moment in to_learn_from(moments, @sensors.size) {
     lessons.push(@observations(span, moments.readings.chunk(moment, @sensors.size)))
   }
 
@@ -97,18 +93,18 @@ fn Coder.learn(self, moments: Moments) -> Profile? {
 
 // Picks a moment from each stretch of the block: the one with most to say of the sensors that have
 // been heard least. Evenly spaced moments could all miss a logger that isn't read in every row.
-fn Moments.to_learn_from(self, sensor_count: Size) -> List<Int> {
-  claim every moment in result { 0 <= moment < @times.size }
+fn to_learn_from(moments: Moments, sensor_count: Size) -> List<Int> {
+  claim every moment in result { 0 <= moment < moments.times.size }
 
-  count = min(@times.size, learning_moments)
+  count = min(moments.times.size, learning_moments)
   var picked = List<Int>(), worth = List.filled(sensor_count, 1.0)
   for nth in 0..count {
-    (start, end) = (nth * @times.size / count, (nth + 1) * @times.size / count)
+    (start, end) = (nth * moments.times.size / count, (nth + 1) * moments.times.size / count)
     stretch = List.filled_by(end - start, at => start + at)
-    moment = stretch.max_by(at => total_worth(@readings.chunk(at, sensor_count), worth))
+    moment = stretch.max_by(at => total_worth(moments.readings.chunk(at, sensor_count), worth))
       else panic("a stretch has a moment")
     picked.push(moment)
-    for sensor, cell in @readings.chunk(moment, sensor_count) {
+    for sensor, cell in moments.readings.chunk(moment, sensor_count) {
       if cell is not none { worth[sensor] /= 2.0 }
     }
   }

@@ -8,8 +8,7 @@ fn savings(record: Record, span: Span, block_size: Size) -> List<Int> {
   quantizer = Quantizer.new(usual_limits, record.heading.places)
   var coder = Coder.new(quantizer, record.heading.sensors, span), found = List<Int>()
   for start in 0..record.times.size by block_size {
-    end = min(start + block_size, record.times.size)
-    moments = Moments { times: record.times[start..end], readings: record.rows(start, end) }
+    moments = record.block(start, block_size)
     kept = coder.trial(moments, none)
     renewed = coder.trial(moments, coder.learn(moments))
     found.push(kept.bytes.size - renewed.bytes.size)
@@ -71,7 +70,7 @@ test "a profile is learned from all of the string, whichever rows its sensors ar
 fn learned_from_third_block(record: Record) -> Profile? {
   span = archive.unpack(archive.pack(record, usual_limits, 100)).header.span
   coder = Coder.new(Quantizer.new(usual_limits, 3), record.heading.sensors, span)
-  coder.learn(Moments { times: record.times[200..300], readings: record.rows(200, 300) })
+  coder.learn(record.block(200, 100))
 }
 
 type Meters = Int where 0 <= it <= 600
@@ -108,7 +107,7 @@ test "the lift follows the waves when a sensor starts beyond the profile in use"
   visitor = Visitor { depth: each(0, 24_001, 30_000, 500_000), start: 100, minutes: 100 }
   record = moorings.with_visitor(plain, visitor)
   var coder = Coder.new(Quantizer.new(usual_limits, 3), record.heading.sensors, none)
-  early = coder.learn(Moments { times: record.times[..100], readings: record.rows(0, 100) })
+  early = coder.learn(record.block(0, 100))
   bytes = coder.trial(Moments { times: record.times, readings: record.readings }, early).bytes
 
   var restored = Record { heading: record.heading, times: [], readings: [] }, movement = Movement {}

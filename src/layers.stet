@@ -136,7 +136,7 @@ fn sound_lifts(contents: Contents) -> List<F64?> {
   var lifts = copy movement.lifts
   for nth, renewal in movement.renewals {
     start = renewal.moment
-    learned_from = record.rows(start, min(start + contents.header.block_size, lifts.size))
+    learned_from = record.block(start, contents.header.block_size).readings
     if has_wide_gap(renewal.span, working_depths(record.heading.sensors, learned_from)) {
       lifts[start..(movement.renewals.get(nth + 1)?.moment else lifts.size)].fill(none)
     }

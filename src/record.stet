@@ -30,11 +30,20 @@ pub spec fn are_multiples(readings: [Reading?], unit: degrees.Unit) -> Bool {
   }
 }
 
-pub fn Record.rows(self, start: Int, end: Int) -> [Reading?] {
+fn Record.rows(self, start: Int, end: Int) -> [Reading?] {
   @readings[start * @heading.sensors.size..end * @heading.sensors.size]
 }
 
 pub fn Record.row(self, moment: Int) -> [Reading?] { @rows(moment, moment + 1) }
+
+// A run of a record's moments. `readings` has a row for each time.
+pub data Moments { times: [Stamp], readings: [Reading?] }
+
+// Returns the block that begins at the moment `start`. The record's last may be short.
+pub fn Record.block(self, start: Int, block_size: Size) -> Moments {
+  end = min(start + block_size, @times.size)
+  Moments { times: @times[start..end], readings: @rows(start, end) }
+}
 
 // The depths of the sensors that have a reading in these rows, in column order.
 pub fn working_depths(sensors: [Sensor], rows: [Reading?]) -> List<Depth> {
