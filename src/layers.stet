@@ -1,9 +1,10 @@
 // Reduces an archive to what a chart shows: a column of water for each slice of time.
 import ./archive { Contents }
 import ./degrees { ticks_per_degree }
-import ./profile { Span }
-import ./record { Depth, Record, working_depths }
+import ./pauses { Pauses }
+import ./record { Record }
 import ./stamps { Stamp }
+import ./wide_gaps { Lift }
 
 // In meters.
 pub data Lifts { least: F64, most: F64 }
@@ -57,11 +58,11 @@ pub fn slices(contents: Contents, from: Stamp?, to: Stamp?, width: Size) -> Slic
   end = try times.last()
 
   sensor_count = record.heading.sensors.size
-  lifts = sound_lifts(contents)
+  lifts = wide_gaps.judge_lifts(contents)
   var totals = List<Totals?>.filled(width, none), hides_lift = false
   for moment, stamp in record.times {
     if not (start <= stamp <= end) { continue }
-    if lifts[moment] is none and contents.movement.lifts[moment] is not none { hides_lift = true }
+    if lifts[moment] is :hidden { hides_lift = true }
     x = column_at(stamp, start, end, width)
     var total = totals[x].take() else Totals {
       sums: List.filled(sensor_count, 0.0),
@@ -130,68 +131,13 @@ fn hot_columns(
   if start == end { List.filled(width, hot[column_at(start, start, end, width)]) } else { hot }
 }
 
-// Returns each moment's lift, unless its profile was learned from a string with a wide gap.
-fn sound_lifts(contents: Contents) -> List<F64?> {
-  (record, movement) = (contents.record, contents.movement)
-  var lifts = copy movement.lifts
-  for nth, renewal in movement.renewals {
-    start = renewal.moment
-    learned_from = record.block(start, contents.header.block_size).readings
-    if has_wide_gap(renewal.span, working_depths(record.heading.sensors, learned_from)) {
-      lifts[start..(movement.renewals.get(nth + 1)?.moment else lifts.size)].fill(none)
-    }
-  }
-
-  lifts
-}
-
-// Whether some of the span that has no sensor is over twice as tall as the middle half of the
-// sensors. The lift is a mean over the whole span, and nothing holds it to the water in such a gap.
-fn has_wide_gap(span: Span, working: [Depth]) -> Bool {
-  var depths = working.sorted()
-  depths.dedup()
-  if depths.size < 2 { return false }
-
-  quarter = depths.size / 4
-  limit = 2 * (depths[depths.size - 1 - quarter] - depths[quarter])
-
-  // In an older archive, the span may reach to a sensor that had failed.
-  depths[0] - span.top > limit
-    or span.top + span.height - depths[depths.size - 1] > limit
-    or any at in 1..depths.size { depths[at] - depths[at - 1] > limit }
-}
-
 // How far a time is from `start` to `end`.
 pub fn share(stamp: Stamp, start: Stamp, end: Stamp) -> F64 {
   if start == end { 0.0 } else { F64(stamp - start) / F64(end - start) }
 }
 
-// Holds the whole record's different times in order, so a chart's range can't change a pause.
-type Pauses { times: List<Stamp> }
-
-fn Pauses.new(record: Record) -> Pauses {
-  var times = record.times.sorted()
-  times.dedup()
-  Pauses { times }
-}
-
-// A pause is more than this many times the median of itself and the gaps on each side of it.
-const pause_ratio = 3
-const gaps_on_each_side = 5
-
-// `stamp` is one of the record's times, and not its latest.
-fn Pauses.begins_at(self, stamp: Stamp) -> Bool {
-  at = @times.partition_point(time => time < stamp)
-  first = max(at - gaps_on_each_side, 0)
-  last = min(at + gaps_on_each_side, @times.size - 2)
-  gaps = List.filled_by(last + 1 - first, nth => @gap(first + nth)).sorted()
-  @gap(at) > pause_ratio * gaps[(gaps.size - 1) / 2]
-}
-
-fn Pauses.gap(self, at: Int) -> Int { @times[at + 1] - @times[at] }
-
-fn Totals.add(edit self, stamp: Stamp, lift: F64?, row: [degrees.Reading?]) {
-  if lift is some(meters) {
+fn Totals.add(edit self, stamp: Stamp, lift: Lift, row: [degrees.Reading?]) {
+  if lift is :shown(meters) {
     so_far = @lifts else Lifts { least: meters, most: meters }
     @lifts = Lifts { least: min(so_far.least, meters), most: max(so_far.most, meters) }
   }
