@@ -2,8 +2,10 @@
 // that was coded. Only numbers and times go into it, so there's nothing to escape.
 import ./archive { Contents }
 import ./degrees
-import ./layers { Bands, Slices, share }
+import ./layers { Bands }
 import ./record { working_depths }
+import ./scales { share }
+import ./slices { Slices }
 import ./stamps { Stamp }
 
 const page_width = 1280
@@ -20,7 +22,7 @@ fn Panel.y(self, value: F64) -> F64 {
 
 // Returns none if there's no moment to draw.
 pub fn draw(contents: Contents, from: Stamp?, to: Stamp?) -> Text? {
-  slices = try layers.slices(contents, from, to, plot_width)
+  slices = try Slices.new(contents, from, to, plot_width)
   var svg = """
     <svg xmlns="http://www.w3.org/2000/svg" width="{page_width}" height="{page_height}" viewBox="0 0 {page_width} {page_height}" font-family="sans-serif" font-size="13">
     <rect width="{page_width}" height="{page_height}" fill="white"/>
