@@ -3,30 +3,26 @@
 import ./archive { Contents }
 import ./degrees
 import ./layers { Bands }
+import ./page { Panel, left, plot_width }
 import ./record { working_depths }
 import ./scales { share }
 import ./slices { Slices }
 import ./stamps { Stamp }
 
-const page_width = 1280
-const page_height = 760
-const left = 90
-const plot_width = 1080
+// A panel, and the values at its top and bottom edges.
+data Axis { panel: Panel, first: F64, last: F64 }
 
-// A panel's place on the page, and the values at its top and bottom edges.
-data Panel { top: Int, height: Int, first: F64, last: F64 }
-
-fn Panel.y(self, value: F64) -> F64 {
-  F64(@top) + F64(@height) * (value - @first) / (@last - @first)
+fn Axis.y(self, value: F64) -> F64 {
+  F64(@panel.top) + F64(@panel.height) * (value - @first) / (@last - @first)
 }
 
 // Returns none if there's no moment to draw.
 pub fn draw(contents: Contents, from: Stamp?, to: Stamp?) -> Text? {
   slices = try Slices.new(contents, from, to, plot_width)
   var svg = """
-    <svg xmlns="http://www.w3.org/2000/svg" width="{page_width}" height="{page_height}" viewBox="0 0 {page_width} {page_height}" font-family="sans-serif" font-size="13">
-    <rect width="{page_width}" height="{page_height}" fill="white"/>
-    <text x="{left}" y="30" font-size="20">Water layers</text>
+    <svg xmlns="http://www.w3.org/2000/svg" width="{page.width}" height="{page.height}" viewBox="0 0 {page.width} {page.height}" font-family="sans-serif" font-size="13">
+    <rect width="{page.width}" height="{page.height}" fill="white"/>
+    <text x="{left}" y="{page.title_y}" font-size="20">Water layers</text>
 
     """
 
@@ -36,18 +32,16 @@ pub fn draw(contents: Contents, from: Stamp?, to: Stamp?) -> Text? {
     ""
   }
 
-  label(
+  caption(
     edit svg,
-    left,
-    52.0,
-    "start",
+    page.caption_y,
     "{slices.moment_count.with_noun("moment", "moments")}. Orange and red water is above the threshold of {degrees.text(contents.header.limits.threshold)} °C.{averaged}",
   )
   draw_layers(edit svg, contents, slices)
   draw_hot_spells(edit svg, slices)
-  lift_panel = draw_lift(edit svg, slices)
-  draw_renewals(edit svg, contents, slices, lift_panel)
-  draw_times(edit svg, slices, contents.record.heading.time_style, lift_panel)
+  draw_lift(edit svg, slices)
+  draw_renewals(edit svg, contents, slices)
+  draw_times(edit svg, slices, contents.record.heading.time_style)
   svg + "</svg>\n"
 }
 
@@ -67,17 +61,14 @@ fn draw_layers(edit svg: Text, contents: Contents, slices: Slices) {
 
   var hung = sensors_at.map((depth, sensors) => (F64(depth) / 1000.0, sensors))
   hung.sort_by(((depth, _)) => depth)
-  panel = Panel {
-    top: 68,
-    height: 420,
+  axis = Axis {
+    panel: page.layers,
     first: F64(span.top) / 1000.0,
     last: F64(span.top + span.height) / 1000.0,
   }
 
   // A string with one depth fills the panel.
-  if hung.last() is some((depth, sensors)) and depth < panel.last {
-    hung.push((panel.last, sensors))
-  }
+  if hung.last() is some((depth, sensors)) and depth < axis.last { hung.push((axis.last, sensors)) }
 
   temperatures =
     slices.columns.flat_map(column => (column?.temperatures else []).filter_map(cell => cell))
@@ -91,7 +82,7 @@ fn draw_layers(edit svg: Text, contents: Contents, slices: Slices) {
     column = slot else continue
     water = hung.map(((depth, sensors)) => (depth, column.warmest(sensors)))
     for layer in layers.layers(water, bands) {
-      outlines.get_or_insert(layer.band, "").add(bar(x, panel.y(layer.top), panel.y(layer.bottom)))
+      outlines.get_or_insert(layer.band, "").add(bar(x, axis.y(layer.top), axis.y(layer.bottom)))
     }
   }
 
@@ -100,8 +91,8 @@ fn draw_layers(edit svg: Text, contents: Contents, slices: Slices) {
     fill(edit svg, outline, band.map(it => color(it, shown)) else failed_color)
   }
 
-  draw_axis(edit svg, panel, "Depth (m)")
-  draw_legend(edit svg, panel, bands, shown)
+  draw_axis(edit svg, axis, "Depth (m)")
+  draw_legend(edit svg, bands, shown)
 }
 
 // `shown` is the lowest and the highest band.
@@ -122,25 +113,34 @@ fn shade(light: [Int; 3], dark: [Int; 3], step: Int, steps: Int) -> Text {
   "#" + List.filled_by(3, at => (light[at] + (dark[at] - light[at]) * step / steps).hex(2)).join("")
 }
 
-fn draw_legend(edit svg: Text, panel: Panel, bands: Bands, shown: (Int, Int)) {
-  x = left + plot_width + 20
-  label(edit svg, x, F64(panel.top + 10), "start", "°C")
-  var y = F64(panel.top + 26)
+fn draw_legend(edit svg: Text, bands: Bands, shown: (Int, Int)) {
+  label(edit svg, page.legend_x, F64(page.legend_title_y), "start", "°C")
+  var y = page.legend_top
   for band in reverse shown.0..=shown.1 {
-    fill(edit svg, "M{x} {y}h18v20h-18z", color(band, shown))
-    y += 20.0
-    label(edit svg, x + 24, y + 4.0, "start", number(bands.edge(band)))
+    fill(edit svg, swatch(y), color(band, shown))
+    y += page.swatch_height
+    label_swatch(edit svg, y, number(bands.edge(band)))
   }
 
-  fill(edit svg, "M{x} {y + 20.0}h18v20h-18z", failed_color)
-  label(edit svg, x + 24, y + 34.0, "start", "failed")
+  y += page.swatch_height
+  fill(edit svg, swatch(y), failed_color)
+  label_swatch(edit svg, y + page.swatch_height / 2, "failed")
+}
+
+fn swatch(top: Int) -> Text {
+  rectangle(page.legend_x, top, page.swatch_width, page.swatch_height)
+}
+
+fn label_swatch(edit svg: Text, y: Int, words: Str) {
+  label(edit svg, page.swatch_label_x, F64(y + page.baseline_drop), "start", words)
 }
 
 fn draw_hot_spells(edit svg: Text, slices: Slices) {
-  (top, height) = (524, 20)
   var marks = ""
   for x, is_hot in slices.hot {
-    if is_hot { marks.add(bar(x, F64(top), F64(top + height))) }
+    if is_hot {
+      marks.add(bar(x, F64(page.strip.top), F64(page.strip.bottom())))
+    }
   }
 
   words = if marks.is_empty() {
@@ -149,61 +149,55 @@ fn draw_hot_spells(edit svg: Text, slices: Slices) {
     "Hot spells: a mark shows each column that holds a reading above the threshold."
   }
 
-  label(edit svg, left, F64(top - 10), "start", words)
-
-  // The frame stands clear, or it would hide a mark in the first or the last column.
-  line(edit svg, "M{left - 3} {top - 3}h{plot_width + 6}v{height + 6}h-{plot_width + 6}z")
+  caption(edit svg, page.strip_label_y, words)
+  line(edit svg, frame(page.strip, page.strip_clearance))
   fill(edit svg, marks, "#a50f15")
 }
 
-fn draw_lift(edit svg: Text, slices: Slices) -> Panel {
+fn draw_lift(edit svg: Text, slices: Slices) {
   var reach = 0.1
   for slot in slices.columns {
     if slot?.lifts is some(lifts) { reach = max(reach, max(-lifts.least, lifts.most)) }
   }
 
-  panel = Panel { top: 590, height: 130, first: 1.1 * reach, last: -1.1 * reach }
+  axis = Axis { panel: page.lift, first: 1.1 * reach, last: -1.1 * reach }
   var outline = "", previous: (F64, F64)? = none
   for x, slot in slices.columns {
-    ends = (slot?.lifts).map(lifts => (panel.y(lifts.most), panel.y(lifts.least)))
+    ends = (slot?.lifts).map(lifts => (axis.y(lifts.most), axis.y(lifts.least)))
     if ends is some((top, bottom)) {
       // Each bar reaches the one before, so that a steep wave is an unbroken line.
       (last_top, last_bottom) = previous else (top, bottom)
-      outline.add(bar(x, min(top, last_bottom) - 0.6, max(bottom, last_top) + 0.6))
+      (from, to) = (min(top, last_bottom), max(bottom, last_top))
+      outline.add(bar(x, from - page.half_line_width, to + page.half_line_width))
     }
 
     previous = ends
   }
 
   fill(edit svg, outline, "#1d5c96")
-  draw_axis(edit svg, panel, "Lift (m)")
-  label(
+  draw_axis(edit svg, axis, "Lift (m)")
+  caption(
     edit svg,
-    left,
-    F64(panel.top - 16),
-    "start",
+    page.lift_label_y,
     "How far waves lifted the profile, averaged over the string. The line stops with no profile or no working sensor. A triangle marks each new profile.",
   )
 
   if slices.hides_lift {
-    label(
+    caption(
       edit svg,
-      left,
-      F64(panel.top + panel.height + 35),
-      "start",
+      page.footnote_y,
       "No lift is drawn where a gap between sensors is over twice as tall as the middle half of them, since such a gap gives false waves.",
     )
   }
-
-  panel
 }
 
-fn draw_renewals(edit svg: Text, contents: Contents, slices: Slices, panel: Panel) {
+fn draw_renewals(edit svg: Text, contents: Contents, slices: Slices) {
+  size = page.triangle_size
   var marks = ""
   for renewal in contents.movement.renewals {
     stamp = contents.record.times[renewal.moment]
     if slices.start <= stamp <= slices.end {
-      marks.add("M{time_x(slices, stamp)} {panel.top}l-4 -8h8z")
+      marks.add("M{time_x(slices, stamp)} {page.lift.top}l-{size / 2} -{size}h{size}z")
     }
   }
 
@@ -213,7 +207,7 @@ fn draw_renewals(edit svg: Text, contents: Contents, slices: Slices, panel: Pane
 // In seconds.
 const clock_intervals = [1, 5, 15, 60, 300, 900, 1_800, 3_600, 10_800, 21_600, 43_200, 86_400]
 
-fn draw_times(edit svg: Text, slices: Slices, style: stamps.Style, panel: Panel) {
+fn draw_times(edit svg: Text, slices: Slices, style: stamps.Style) {
   least = (slices.end - slices.start).ceil_div(6_000_000)
   seconds = clock_intervals.first_where(interval => interval >= least) else least.round_up(86_400)
   interval = seconds * 1_000_000
@@ -221,11 +215,10 @@ fn draw_times(edit svg: Text, slices: Slices, style: stamps.Style, panel: Panel)
   // The marks are at round times of the record's own zone.
   offset = style.offset()
   round = (slices.start + offset).ceil_div(interval) * interval - offset
-  y = panel.top + panel.height
   for stamp in (if round > slices.end { slices.start } else { round })..=slices.end by interval {
     x = time_x(slices, Stamp(stamp))
-    line(edit svg, "M{x} {y}v5")
-    label(edit svg, x, F64(y + 20), "middle", stamps.text(Stamp(stamp), style))
+    line(edit svg, "M{x} {page.lift.bottom()}v{page.tick_length}")
+    label(edit svg, x, F64(page.times_y), "middle", stamps.text(Stamp(stamp), style))
   }
 }
 
@@ -233,20 +226,21 @@ fn time_x(slices: Slices, stamp: Stamp) -> Int {
   left + (share(stamp, slices.start, slices.end) * F64(plot_width)).to_int_clamped(0, plot_width)
 }
 
-fn draw_axis(edit svg: Text, panel: Panel, title: Str) {
-  line(edit svg, "M{left} {panel.top}h{plot_width}v{panel.height}h-{plot_width}z")
-  interval = round_interval((panel.last - panel.first).abs() * 25.0 / F64(panel.height))
-  var count = (min(panel.first, panel.last) / interval).ceil()
-  while count * interval <= max(panel.first, panel.last) {
-    y = panel.y(count * interval)
-    line(edit svg, "M{left} {y.to_fixed(1)}h-5")
-    label(edit svg, left - 8, y + 4.0, "end", number(count * interval))
+fn draw_axis(edit svg: Text, axis: Axis, title: Str) {
+  Axis { panel, first, last } = axis
+  line(edit svg, frame(panel))
+  interval = round_interval((last - first).abs() * page.least_tick_spacing / F64(panel.height))
+  var count = (min(first, last) / interval).ceil()
+  while count * interval <= max(first, last) {
+    y = axis.y(count * interval)
+    line(edit svg, "M{left} {y.to_fixed(1)}h-{page.tick_length}")
+    label(edit svg, page.tick_label_x, y + F64(page.baseline_drop), "end", number(count * interval))
     count += 1.0
   }
 
   middle = panel.top + panel.height / 2
   svg.add(
-    "<text transform='translate(22 {middle}) rotate(-90)' text-anchor='middle'>{title}</text>\n"
+    "<text transform='translate({page.axis_title_x} {middle}) rotate(-90)' text-anchor='middle'>{title}</text>\n"
   )
 }
 
@@ -264,6 +258,16 @@ fn bar(x: Int, top: F64, bottom: F64) -> Text {
   "M{left + x} {top.to_fixed(1)}h1V{bottom.to_fixed(1)}h-1z"
 }
 
+// The outline around a panel.
+fn frame(panel: Panel, clearance: Int = 0) -> Text {
+  (width, height) = (plot_width + 2 * clearance, panel.height + 2 * clearance)
+  rectangle(left - clearance, panel.top - clearance, width, height)
+}
+
+fn rectangle(x: Int, y: Int, width: Int, height: Int) -> Text {
+  "M{x} {y}h{width}v{height}h-{width}z"
+}
+
 fn fill(edit svg: Text, outline: Str, color: Str) {
   svg.add("<path fill='{color}' shape-rendering='crispEdges' d='{outline}'/>\n")
 }
@@ -275,3 +279,6 @@ fn line(edit svg: Text, outline: Str) {
 fn label(edit svg: Text, x: Int, y: F64, anchor: Str, words: Str) {
   svg.add("<text x='{x}' y='{y.to_fixed(1)}' text-anchor='{anchor}'>{words}</text>\n")
 }
+
+// A line of text that begins at the panels' left edge.
+fn caption(edit svg: Text, y: Int, words: Str) { label(edit svg, left, F64(y), "start", words) }
