@@ -4,7 +4,8 @@ import ./archive { Contents }
 import ./degrees
 import ./layers { Bands }
 import ./page { Panel, left, plot_width }
-import ./record { working_depths }
+import ./profile { Span }
+import ./record { Depth, Record, working_depths }
 import ./scales { share }
 import ./slices { Slices }
 import ./stamps { Stamp }
@@ -45,67 +46,82 @@ pub fn draw(contents: Contents, from: Stamp?, to: Stamp?) -> Text? {
   svg + "</svg>\n"
 }
 
-const failed_color = "#8c8c8c"
-
 fn draw_layers(edit svg: Text, contents: Contents, slices: Slices) {
-  // The span reaches below a lone working depth, so it can't say which sensors to show.
-  span = contents.header.span
-  working = working_depths(contents.record.heading.sensors, contents.record.readings)
-  ends = (working.min(), working.max())
-  var sensors_at = Map<Int, List<Int>>()
-  for at, sensor in contents.record.heading.sensors {
-    if ends is (some(top), some(bottom)) and top <= sensor.depth <= bottom {
-      sensors_at.get_or_insert(sensor.depth, []).push(at)
-    }
-  }
+  axis = depth_axis(contents.header.span)
+  palette = Palette.new(slices, contents.header.limits.threshold)
+  paint_water(edit svg, slices, shown_levels(contents.record, axis), axis, palette)
+  draw_axis(edit svg, axis, "Depth (m)")
+  draw_legend(edit svg, palette)
+}
 
-  var hung = sensors_at.map((depth, sensors) => (F64(depth) / 1000.0, sensors))
-  hung.sort_by(((depth, _)) => depth)
-  axis = Axis {
-    panel: page.layers,
-    first: F64(span.top) / 1000.0,
-    last: F64(span.top + span.height) / 1000.0,
-  }
+fn depth_axis(span: Span) -> Axis {
+  Axis { panel: page.layers, first: meters(span.top), last: meters(span.top + span.height) }
+}
+
+fn meters(millimeters: Int) -> F64 { F64(millimeters) / 1000.0 }
+
+// The sensors that hang at one depth, by their places in the heading.
+data Level { meters: F64, sensors: List<Int> }
+
+// Returns the levels from the top one that ever works down to the bottom one.
+fn shown_levels(record: Record, axis: Axis) -> List<Level> {
+  var sensors_at = Map<Depth, List<Int>>()
+  for at, sensor in record.heading.sensors { sensors_at.get_or_insert(sensor.depth, []).push(at) }
+
+  depths = sensors_at.keys().sorted()
+  working = Set.of(working_depths(record.heading.sensors, record.readings))
+  first = depths.find_where(depth => working.has(depth)) else return []
+  last = depths.find_last_where(depth => working.has(depth)) else return []
+  var levels =
+    depths[first..=last].map(depth => Level { meters: meters(depth), sensors: sensors_at[depth] })
 
   // A string with one depth fills the panel.
-  if hung.last() is some((depth, sensors)) and depth < axis.last { hung.push((axis.last, sensors)) }
+  lowest = levels[levels.size - 1]
+  if lowest.meters < axis.last { levels.push(Level { ..lowest, meters: axis.last }) }
+  levels
+}
 
-  temperatures =
-    slices.columns.flat_map(column => (column?.temperatures else []).filter_map(cell => cell))
-  threshold = F64(contents.header.limits.threshold) / F64(degrees.ticks_per_degree)
-  coolest = temperatures.min() else threshold
-  warmest = temperatures.max() else threshold
-  bands = Bands { threshold, interval: round_interval(max(warmest - coolest, 0.1) / 16.0) }
-
+fn paint_water(edit svg: Text, slices: Slices, levels: [Level], axis: Axis, palette: Palette) {
   var outlines = Map<Int?, Text>()
   for x, slot in slices.columns {
     column = slot else continue
-    water = hung.map(((depth, sensors)) => (depth, column.warmest(sensors)))
-    for layer in layers.layers(water, bands) {
+    water = levels.map(level => (level.meters, column.warmest(level.sensors)))
+    for layer in layers.layers(water, palette.bands) {
       outlines.get_or_insert(layer.band, "").add(bar(x, axis.y(layer.top), axis.y(layer.bottom)))
     }
   }
 
-  shown = (bands.of(coolest), bands.of(warmest))
   for band, outline in outlines {
-    fill(edit svg, outline, band.map(it => color(it, shown)) else failed_color)
+    fill(edit svg, outline, band.map(it => palette.color(it)) else failed_color)
   }
-
-  draw_axis(edit svg, axis, "Depth (m)")
-  draw_legend(edit svg, bands, shown)
 }
 
-// `shown` is the lowest and the highest band.
-fn color(band: Int, shown: (Int, Int)) -> Text {
+const failed_color = "#8c8c8c"
+
+// A chart's bands of temperature, and the lowest and the highest that it shows.
+data Palette { bands: Bands, lowest: Int, highest: Int }
+
+// The water's range of temperatures is cut into at most about this many bands.
+const most_bands = 16.0
+
+fn Palette.new(slices: Slices, threshold_ticks: Int) -> Palette {
+  temperatures =
+    slices.columns.flat_map(column => (column?.temperatures else []).filter_map(cell => cell))
+  threshold = F64(threshold_ticks) / F64(degrees.ticks_per_degree)
+  coolest = temperatures.min() else threshold
+  warmest = temperatures.max() else threshold
+  bands = Bands { threshold, interval: round_interval(max(warmest - coolest, 0.1) / most_bands) }
+  Palette { bands, lowest: bands.of(coolest), highest: bands.of(warmest) }
+}
+
+// Colors darken away from the threshold: from orange to red above it, and in blues below.
+fn Palette.color(self, band: Int) -> Text {
   if band >= 0 {
-    shade([253, 190, 110], [190, 30, 40], band - max(shown.0, 0), max(shown.1 - max(shown.0, 0), 3))
+    lightest = max(@lowest, 0)
+    shade([253, 190, 110], [190, 30, 40], band - lightest, max(@highest - lightest, 3))
   } else {
-    shade(
-      [214, 240, 240],
-      [12, 52, 120],
-      min(shown.1, -1) - band,
-      max(min(shown.1, -1) - shown.0, 3),
-    )
+    lightest = min(@highest, -1)
+    shade([214, 240, 240], [12, 52, 120], lightest - band, max(lightest - @lowest, 3))
   }
 }
 
@@ -113,13 +129,13 @@ fn shade(light: [Int; 3], dark: [Int; 3], step: Int, steps: Int) -> Text {
   "#" + List.filled_by(3, at => (light[at] + (dark[at] - light[at]) * step / steps).hex(2)).join("")
 }
 
-fn draw_legend(edit svg: Text, bands: Bands, shown: (Int, Int)) {
+fn draw_legend(edit svg: Text, palette: Palette) {
   label(edit svg, page.legend_x, F64(page.legend_title_y), "start", "°C")
   var y = page.legend_top
-  for band in reverse shown.0..=shown.1 {
-    fill(edit svg, swatch(y), color(band, shown))
+  for band in reverse palette.lowest..=palette.highest {
+    fill(edit svg, swatch(y), palette.color(band))
     y += page.swatch_height
-    label_swatch(edit svg, y, number(bands.edge(band)))
+    label_swatch(edit svg, y, number(palette.bands.edge(band)))
   }
 
   y += page.swatch_height
