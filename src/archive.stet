@@ -75,19 +75,19 @@ pub table Refusal | message: Str {
 pub data FailedCheck {}
 
 // Returns an archive, which it has read back and compared with the record, as that was before any
-// rounding to `max_places`.
+// rounding to `asked_places`.
 pub fn pack(
   record: Record,
   limits: Limits,
   block_size: BlockSize,
-  max_places: Places = degrees.max_places,
+  asked_places: Places = degrees.max_places,
 ) -> List<u8> fails FailedCheck | Obstacle {
   claim if succeeds { is_faithful_copy(unpack(result).record, record, limits) }
   claim if succeeds {
-    unpack(result).record.heading.places == min(record.heading.places, max_places)
+    unpack(result).record.heading.places == min(record.heading.places, asked_places)
   }
 
-  places = min(record.heading.places, max_places)
+  places = min(record.heading.places, asked_places)
   packed = if places < record.heading.places {
     rounded = rounding.round(record, limits, places)
     encode(rounded.record, limits, rounded.margin, block_size)

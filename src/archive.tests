@@ -9,10 +9,10 @@ fn expect_round_trip(
   record: Record,
   limits: Limits,
   block_size: BlockSize,
-  max_places: Places = 7,
+  asked_places: Places = 7,
 ) {
-  Contents { header, record: restored, .. } = unpack(pack(record, limits, block_size, max_places))
-  places = min(record.heading.places, max_places)
+  Contents { header, record: restored, .. } = unpack(pack(record, limits, block_size, asked_places))
+  places = min(record.heading.places, asked_places)
   expect restored.heading == Heading { ..record.heading, places } and restored.times == record.times
   expect header.limits == limits
   expect restored.readings.map(cell => cell is none) == record.readings.map(cell => cell is none)
@@ -98,7 +98,7 @@ test "an archive that fails the check isn't returned" {
 
 // A test that calls this runs once for each version.
 fn small_archive() -> List<u8> {
-  (version, max_places) = each((1, 3), (2, 2), (3, 3), (3, 2))
+  (version, asked_places) = each((1, 3), (2, 2), (3, 3), (3, 2))
   visitor = Visitor { depth: 30_000, start: 0, minutes: 8 }
   record = if version == 3 {
     moorings.with_visitor(moorings.wavy(6, 24), visitor)
@@ -106,7 +106,7 @@ fn small_archive() -> List<u8> {
     moorings.wavy(6, 24)
   }
 
-  packed = pack(record, usual_limits, 8, max_places)
+  packed = pack(record, usual_limits, 8, asked_places)
   expect Int(packed[magic.size]) == version
   packed
 }

@@ -9,9 +9,9 @@ import ./fitting { Observation }
 import ./learning
 import ./mixing { Corrections }
 import ./profile { Displacement, Profile, Span, Station, sample, working_span }
-import ./range_coder { Decoder, Encoder, Odds }
+import ./range_coder { Decoder, Encoder, Impossible, Odds }
 import ./record { Heading, Moments, Record, Sensor }
-import ./timeline { Impossible, Outages, Times }
+import ./timeline { Outages, Times }
 import ./waves { Waves }
 
 // All that carries on from one block to the next. The writer's and the reader's stay the same.

@@ -32,33 +32,33 @@ pub table unit(places: Places) -> Unit {
   else => 1
 }
 
-// `is_rounded` says that the text had digits finer than a tick.
-pub data Parsed { reading: Reading, places: Places, is_rounded: Bool }
+// `has_finer_digits` says that the text had digits finer than a tick.
+pub data Parsed { reading: Reading, places: Places, has_finer_digits: Bool }
 
 pub type Unreadable = not_a_number | out_of_range
 
-// The reading is exactly the text's number, or if it may be rounded, is an odd tick beside that.
-pub spec fn stands_for(reading: Int, text: [u8], may_be_rounded: Bool) -> Bool {
+// The reading is exactly the text's number, or if that may be finer, is an odd tick beside that.
+pub spec fn stands_for(reading: Int, text: [u8], may_be_finer: Bool) -> Bool {
   compare(text, reading) == 0
-    or (may_be_rounded
+    or (may_be_finer
       and reading % 2 != 0
       and compare(text, reading - 1) > 0
       and compare(text, reading + 1) < 0)
 }
 
 // Reads a decimal such as -1.25. One that's finer than a tick becomes the odd tick beside it. A
-// threshold is always an even number of ticks, so that rounding can't reach or cross one.
+// threshold is always an even number of ticks, so that move can't reach or cross one.
 pub fn parse(text: [u8]) -> Parsed fails Unreadable {
   claim if succeeds { is_decimal(text) }
   claim if is_decimal(text) and compare(text, coldest) >= 0 and compare(text, warmest) <= 0 {
     succeeds
   }
 
-  claim if succeeds { stands_for(result.reading, text, result.is_rounded) }
+  claim if succeeds { stands_for(result.reading, text, result.has_finer_digits) }
   claim if succeeds { Int(result.reading) % unit(result.places) == 0 }
 
   is_negative = text.starts_with("-")
-  var ticks = 0, has_digit = false, is_fraction = false, is_rounded = false
+  var ticks = 0, has_digit = false, is_fraction = false, has_finer_digits = false
   var places: Places = 0
 
   // The digits that are finer than a tick come to `excess / finer` of one.
@@ -76,7 +76,7 @@ pub fn parse(text: [u8]) -> Parsed fails Unreadable {
     invariant 0 <= ticks <= warmest
       and (is_fraction or places == 0)
       and (places == max_places or finer == 1)
-    invariant 0 <= excess < finer and is_rounded == (excess > 0)
+    invariant 0 <= excess < finer and has_finer_digits == (excess > 0)
     invariant scale(done) * unit(places) == ticks_per_degree * finer
     invariant digits(done) * unit(places) == ticks * finer + excess
     invariant ticks % unit(places) == 0
@@ -97,7 +97,7 @@ pub fn parse(text: [u8]) -> Parsed fails Unreadable {
     } else {
       spec finer *= 10
       spec excess = excess * 10 + digit
-      if digit > 0 { is_rounded = true }
+      if digit > 0 { has_finer_digits = true }
     }
 
     if ticks > warmest {
@@ -107,9 +107,9 @@ pub fn parse(text: [u8]) -> Parsed fails Unreadable {
   }
 
   if not has_digit { fail :not_a_number }
-  if is_rounded and ticks % 2 == 0 { ticks += 1 }
+  if has_finer_digits and ticks % 2 == 0 { ticks += 1 }
   reading = Reading.of(if is_negative { -ticks } else { ticks }) else fail :out_of_range
-  Parsed { reading, places, is_rounded }
+  Parsed { reading, places, has_finer_digits }
 }
 
 pub fn unsigned(text: [u8]) -> [u8] {

@@ -5,15 +5,17 @@ fn text_of(reading: Reading, places: Places) -> Text {
 }
 
 test "decimals are read exactly" {
-  expect parse("27.31") == Parsed { reading: 273_100_000, places: 2, is_rounded: false }
-  expect parse("-.5") == Parsed { reading: -5_000_000, places: 1, is_rounded: false }
-  expect parse("+028") == Parsed { reading: 280_000_000, places: 0, is_rounded: false }
-  expect parse("1.000000200") == Parsed { reading: 10_000_002, places: 7, is_rounded: false }
+  expect parse("27.31") == Parsed { reading: 273_100_000, places: 2, has_finer_digits: false }
+  expect parse("-.5") == Parsed { reading: -5_000_000, places: 1, has_finer_digits: false }
+  expect parse("+028") == Parsed { reading: 280_000_000, places: 0, has_finer_digits: false }
+  expect parse("1.000000200") == Parsed { reading: 10_000_002, places: 7, has_finer_digits: false }
 }
 
 test "digits finer than a tick never round onto a threshold" {
-  expect parse("29.500000000000004") == Parsed { reading: 295_000_001, places: 7, is_rounded: true }
-  expect parse("29.499999999999996") == Parsed { reading: 294_999_999, places: 7, is_rounded: true }
+  expect parse("29.500000000000004")
+    == Parsed { reading: 295_000_001, places: 7, has_finer_digits: true }
+  expect parse("29.499999999999996")
+    == Parsed { reading: 294_999_999, places: 7, has_finer_digits: true }
   expect parse("-0.00000000001").reading == -1
 }
 
@@ -33,7 +35,7 @@ test "readings are written with all their places" {
 
 test "what's written reads back the same" (fine: Reading, places: Places) {
   reading = Reading(Int(fine) / unit(places) * unit(places))
-  expect parse(text_of(reading, places)) == Parsed { reading, places, is_rounded: false }
+  expect parse(text_of(reading, places)) == Parsed { reading, places, has_finer_digits: false }
 }
 
 test "an option is a whole number of ticks, and ticks round up to one" {

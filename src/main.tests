@@ -203,7 +203,7 @@ test "readings finer than a tick stay within the tolerance of their text" with s
       ["{exact("29.5") + offset}", "{offset}"]
     })
 
-    // The last reading needs no rounding, which mustn't undo that the others did.
+    // The last reading has no finer digits, which mustn't undo that the others have.
     last: [Text; 2] = ["29.5", "0"]
     expect_rules_hold(rows + [last], each("0.000001", "0.000002"), each("29.5", "0"))
   })

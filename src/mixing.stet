@@ -9,9 +9,8 @@ import ./degrees { Reading, coldest, warmest }
 import ./filter { Filter }
 import ./fitting { Observation }
 import ./profile { Station }
-import ./range_coder { Decoder, Encoder, NumberOdds, Odds }
+import ./range_coder { Decoder, Encoder, Impossible, NumberOdds, Odds }
 import ./record { are_multiples }
-import ./timeline { Impossible }
 
 type Unrest = Int where 0 <= it <= (warmest - coldest) * 256
 

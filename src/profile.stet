@@ -3,9 +3,8 @@
 // The decoder repeats this arithmetic, so it's part of the format. It uses only the float
 // operations that IEEE 754 rounds exactly, which give the same bits on every machine.
 import ./degrees { Reading }
-import ./range_coder { Decoder, Encoder, NumberOdds }
+import ./range_coder { Decoder, Encoder, Impossible, NumberOdds }
 import ./record { Depth, Sensor, ever_works, is_working_depth, working_depths }
-import ./timeline { Impossible }
 
 // A profile has evenly spaced nodes, and a position is a depth that's measured in them. It reaches
 // past both ends of the string, since waves bring water from there.

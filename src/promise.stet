@@ -60,7 +60,7 @@ pub fn pack_table(input: sheet.Table, packing: Packing) -> List<u8> fails Unkeep
 // tolerance is set aside for that. With fewer places it needn't be: a restored reading and the
 // tolerance are both even, so an odd tick that's within the tolerance has one to spare.
 fn ticks_set_aside(input: sheet.Table, packing: Packing) -> Int {
-  Int(input.is_rounded and packing.places == max_places)
+  Int(input.has_finer_digits and packing.places == max_places)
 }
 
 // Returns the limits that the user gave, by putting back any tick that was set aside.

@@ -108,6 +108,9 @@ pub fn Encoder.finish(take self) -> List<u8> {
 // The bytes ended before the bits did.
 pub data Overrun {}
 
+// What was decoded can't have come from an encoder. Any reader of a Decoder may fail with this.
+pub data Impossible {}
+
 // The decoder looks this many bytes past the encoder's last one.
 const implied_zeros = 3
 

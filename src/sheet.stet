@@ -39,23 +39,24 @@ Error is Shown {
 // Each temperature's cell as it was written, row by row, or none where it marks a failed sensor.
 pub type Cells = ProofOnly<List<List<u8>?>>
 
-spec fn are_read_from(readings: [Reading?], cells: [List<u8>?], is_rounded: Bool) -> Bool {
+spec fn are_read_from(readings: [Reading?], cells: [List<u8>?], has_finer_digits: Bool) -> Bool {
   readings.size == cells.size and every at in 0..cells.size {
     match (readings[at], cells[at]) {
-      (some(reading), some(text)) => stands_for(reading, text, is_rounded)
+      (some(reading), some(text)) => stands_for(reading, text, has_finer_digits)
       (none, none) => true
       else => false
     }
   }
 }
 
-// A table that has been read. `is_rounded` says that some reading had digits finer than a tick.
+// A table that has been read. `has_finer_digits` says that some reading had digits finer than a
+// tick.
 pub type Table {
   pub readonly record: Record,
-  pub readonly is_rounded: Bool,
+  pub readonly has_finer_digits: Bool,
   pub readonly cells: Cells,
 }
-  claim are_read_from(@record.readings, @cells, @is_rounded)
+  claim are_read_from(@record.readings, @cells, @has_finer_digits)
 
 // What a logger writes in a failed sensor's cell.
 pub type Code = Text
@@ -71,10 +72,10 @@ pub type Reader {
   times: List<Stamp> = [],
   readings: List<Reading?> = [],
   places: Places = 0,
-  is_rounded: Bool = false,
+  has_finer_digits: Bool = false,
   cells: Cells = proof_only([]),
 }
-  claim are_read_from(@readings, @cells, @is_rounded)
+  claim are_read_from(@readings, @cells, @has_finer_digits)
 
 pub fn Reader.new(codes: [Code]) -> Reader {
   Reader { missing_codes: codes.map(code => bare(code).utf8_lossy()) }
@@ -113,7 +114,7 @@ pub fn Reader.finish(take self) -> Table fails Error {
   }
 
   record = Record { heading, times: take @times, readings: take @readings }
-  Table { record, is_rounded: @is_rounded, cells: @cells }
+  Table { record, has_finer_digits: @has_finer_digits, cells: @cells }
 }
 
 fn Reader.add_heading(edit self, line: [u8]) fails Problem {
@@ -204,7 +205,7 @@ fn Reader.add_reading(edit self, cell: [u8]) fails Problem {
   @readings.push(parsed.reading)
   @cells = proof_only(@cells + [some(cell)])
   @places = max(@places, parsed.places)
-  if parsed.is_rounded { @is_rounded = true }
+  if parsed.has_finer_digits { @has_finer_digits = true }
 }
 
 fn is_missing(cell: [u8], codes: [Text]) -> Bool {

@@ -1,10 +1,7 @@
 // Codes when each moment was, and which sensors had failed by then. Both seldom surprise.
 import ./degrees { Reading }
-import ./range_coder { Decoder, Encoder, NumberOdds, Odds }
+import ./range_coder { Decoder, Encoder, Impossible, NumberOdds, Odds }
 import ./stamps { Stamp }
-
-// What was decoded can't have come from an encoder.
-pub data Impossible {}
 
 // A time is coded as the change in the gap between moments.
 pub type Times {
