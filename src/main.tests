@@ -21,10 +21,14 @@ fn with_tool(scene: fn()) {
   scenarios.run(main, autostart: false, files: [("in", sample)], scene)
 }
 
-// Packs the file `in` as `reef`, in place of any that's there.
-fn packed(options: Str) -> CommandResult {
-  run_command("pack in -o reef --force --threshold 29.5 {options}")
+// Saves the table as the file `in`, and packs that, in place of any archive that's there. A test
+// spells `pack` out only if it's about how the input or the output is given.
+fn packed(text: [u8], options: Str, out: Str = "reef") -> CommandResult {
+  write_file("in", text)
+  run_command("pack in -o {out} --force {options}")
 }
+
+fn printed(lines: [Text]) -> CommandResult { CommandResult { stdout: lines.join("\n") + "\n" } }
 
 fn refused(exit_code: Int, message: Str) -> CommandResult {
   CommandResult { exit_code, stderr: "reefcoder: {message}\n" }
@@ -32,7 +36,7 @@ fn refused(exit_code: Int, message: Str) -> CommandResult {
 
 test "a tolerance of 0 restores the table exactly" with scenarios {
   with_tool(() => {
-    expect packed("--tolerance 0") == CommandResult {}
+    expect packed(sample, "--tolerance 0 --threshold 29.5") == CommandResult {}
     expect run_command("unpack reef") == CommandResult { stdout: sample }
     expect run_command("unpack reef -o back") == CommandResult {}
     expect read_file("back") == sample
@@ -41,7 +45,7 @@ test "a tolerance of 0 restores the table exactly" with scenarios {
 
 test "a block is 512 moments" with scenarios {
   with_tool(() => {
-    expect packed("--tolerance 0").exit_code == 0
+    expect packed(sample, "--tolerance 0 --threshold 29.5").exit_code == 0
     expect archive.unpack(read_file_bytes("reef") else []).header.block_size == 512
   })
 }
@@ -56,7 +60,7 @@ test "both commands read standard input" with scenarios {
 
 test "a huge tolerance still keeps each reading's side" with scenarios {
   with_tool(() => {
-    expect packed("--tolerance 10").exit_code == 0
+    expect packed(sample, "--tolerance 10 --threshold 29.5").exit_code == 0
     rows = run_command("unpack reef").stdout
       .lines()[1..]
       .map(line => line.split(',').list()[1].to_float() else 0.0)
@@ -65,35 +69,34 @@ test "a huge tolerance still keeps each reading's side" with scenarios {
 }
 
 test "a logger's code for a fault has to be named" with scenarios {
+  text = "t,1,2\n0,-999,28.5\n"
   with_tool(() => {
-    write_file("in", "t,1,2\n0,-999,28.5\n")
-    expect packed("--tolerance 0") == refused(
+    expect packed(text, "--tolerance 0 --threshold 29.5") == refused(
       1,
       "in: line 2: '-999' is outside -50 to 150 degrees. If it marks a failed sensor, use --missing",
     )
     expect read_file_bytes("reef") is none
-    expect packed("--tolerance 0 --missing -999").exit_code == 0
+    expect packed(text, "--tolerance 0 --threshold 29.5 --missing -999").exit_code == 0
     expect run_command("unpack reef").stdout == "t,1,2\n0,,28.5\n"
   })
 }
 
 test "a code of zero names zero with either sign, and nothing beside it" with scenarios {
   with_tool(() => {
-    write_file("in", "time,2m,9m\n0,30.1,-0.00\n60,-0,+0.0\n120,0.00,-0.1\n")
-    expect run_command("pack in -o a --tolerance 0.02 --threshold 29 --missing 0")
-      == CommandResult {}
-    expect run_command("unpack a") == printed(["time,2m,9m", "0,30.1,", "60,,", "120,,-0.1"])
+    coarse = "time,2m,9m\n0,30.1,-0.00\n60,-0,+0.0\n120,0.00,-0.1\n"
+    expect packed(coarse, "--tolerance 0.02 --threshold 29 --missing 0") == CommandResult {}
+    expect run_command("unpack reef") == printed(["time,2m,9m", "0,30.1,", "60,,", "120,,-0.1"])
 
-    write_file("in", "time,2m,9m\n0,30.125,0.00\n60,-0.0,-0.001\n")
-    expect run_command("pack in -o b --tolerance 0 --threshold 29 --missing -0") == CommandResult {}
-    expect run_command("unpack b") == printed(["time,2m,9m", "0,30.125,", "60,,-0.001"])
+    fine = "time,2m,9m\n0,30.125,0.00\n60,-0.0,-0.001\n"
+    expect packed(fine, "--tolerance 0 --threshold 29 --missing -0") == CommandResult {}
+    expect run_command("unpack reef") == printed(["time,2m,9m", "0,30.125,", "60,,-0.001"])
   })
 }
 
 test "a list of codes isn't quietly taken for one that no cell can hold" with scenarios {
+  text = "t,1,2\n0,85,127\n"
   with_tool(() => {
-    write_file("in", "t,1,2\n0,85,127\n")
-    expect packed("--tolerance 0 --missing 85,127").exit_code == 2
+    expect packed(text, "--tolerance 0 --threshold 29.5 --missing 85,127").exit_code == 2
   })
 }
 
@@ -103,9 +106,10 @@ test "a code is refused, or else a cell that's written just like it is missing" 
     with scenarios {
   choices = ["85", " ", "\"", ",", "ERR", "\r", "\n", "-"]
   code = pieces.map(piece => choices[piece % 8]).join("")
+  text = "t,1,2\n0,{code},28\n"
   with_tool(() => {
-    write_file("in", "t,1,2\n0,{code},28\n")
-    outcome = packed(shlex.join(["--tolerance", "0", "--missing={code}"]))
+    outcome =
+      packed(text, shlex.join(["--tolerance", "0", "--threshold", "29.5", "--missing={code}"]))
     expect outcome.exit_code == if code.has(',') or code.has('\n') { 2 } else { 0 }
     if outcome.exit_code == 0 { expect run_command("unpack reef").stdout == "t,1,2\n0,,28\n" }
   })
@@ -126,8 +130,8 @@ test "whatever marks a failed sensor, none of it reaches the archive" with scena
         text.add("\n")
       }
 
-      write_file("in", text)
-      expect packed("--tolerance 0.02 --missing 85 --missing -999") == CommandResult {}
+      expect packed(text, "--tolerance 0.02 --threshold 29.5 --missing 85 --missing -999")
+        == CommandResult {}
       read_file_bytes("reef")
     })
 
@@ -137,11 +141,11 @@ test "whatever marks a failed sensor, none of it reaches the archive" with scena
 }
 
 test "readings finer than a tick need some tolerance, and keep their side" with scenarios {
+  text = "t,1\n0,29.500000000000004\n"
   with_tool(() => {
-    write_file("in", "t,1\n0,29.500000000000004\n")
-    expect packed("--tolerance 0")
+    expect packed(text, "--tolerance 0 --threshold 29.5")
       == refused(1, "some readings have more than 7 decimal places, so the tolerance can't be 0")
-    expect packed("--tolerance 0.000001").exit_code == 0
+    expect packed(text, "--tolerance 0.000001 --threshold 29.5").exit_code == 0
     expect run_command("info reef").stdout.contains("tolerance  0.000001\n")
     restored = run_command("unpack reef").stdout.trim().cut_last(',').1?.to_float() else 0.0
     expect 29.5 < restored <= 29.500001
@@ -160,8 +164,7 @@ fn stated_tolerance() -> Exact {
 
 test "a reading that's finer than a tick is within the tolerance that info states" with scenarios {
   with_tool(() => {
-    write_file("in", "t,1\n0,0.00000099\n")
-    expect packed("--tolerance 0.000001").exit_code == 0
+    expect packed("t,1\n0,0.00000099\n", "--tolerance 0.000001 --threshold 29.5").exit_code == 0
     restored = exact(run_command("unpack reef").stdout.lines()[1].cut(',').1 else "")
     expect (restored - exact("0.00000099")).abs() <= stated_tolerance()
   })
@@ -171,9 +174,8 @@ test "a reading that's finer than a tick is within the tolerance that info state
 fn expect_rules_hold(rows: [[Text; 2]], tolerance: Str, threshold: Str) {
   var text = "t,7m,3m\n"
   for at, row in rows { text.add("{at % 5 * 60},{row[0]},{row[1]}\n") }
-  write_file("in", text)
   limits = "--tolerance {tolerance} --threshold {threshold}"
-  expect run_command("pack in -o reef {limits} --missing -999") == CommandResult {}
+  expect packed(text, "{limits} --missing -999") == CommandResult {}
   expect stated_tolerance() == exact(tolerance)
 
   lines = run_command("unpack reef").stdout.lines()
@@ -247,14 +249,14 @@ test "any table's text comes back within the limits on the command line" (
 
 test "limits finer than six places are refused, and not rounded" with scenarios {
   with_tool(() => {
-    expect packed("--tolerance 0.0000019").exit_code == 2
-    expect run_command("pack in -o reef --tolerance 1 --threshold 29.0000001").exit_code == 2
+    expect packed(sample, "--tolerance 0.0000019 --threshold 29.5").exit_code == 2
+    expect packed(sample, "--tolerance 1 --threshold 29.0000001").exit_code == 2
   })
 }
 
 test "a chart shows the whole record, or a range of its times" with scenarios {
   with_tool(() => {
-    expect packed("--tolerance 0.02").exit_code == 0
+    expect packed(sample, "--tolerance 0.02 --threshold 29.5").exit_code == 0
     expect run_command("chart reef").stdout.contains(">3 moments.")
     expect run_command("chart reef --from 2026-03-01T06:01Z -o svg") == CommandResult {}
     expect (read_file("svg") else "").contains(">2 moments.")
@@ -267,7 +269,7 @@ test "a chart shows the whole record, or a range of its times" with scenarios {
 
 test "info counts the hot readings exactly, whatever the tolerance" with scenarios {
   with_tool(() => {
-    expect packed("--tolerance 0.25").exit_code == 0
+    expect packed(sample, "--tolerance 0.25 --threshold 29.5").exit_code == 0
     expect run_command("info reef").stdout == """
       sensors    3
       moments    3
@@ -286,8 +288,8 @@ test "each kind of failure has its exit code" with scenarios {
   with_tool(() => {
     expect run_command("unpack in") == refused(1, "in: this isn't a reef archive")
     expect run_command("unpack x") == refused(2, "\"x\": no such file or folder")
-    expect packed("--tolerance -0.1").exit_code == 2
-    expect packed("").exit_code == 2
+    expect packed(sample, "--tolerance -0.1 --threshold 29.5").exit_code == 2
+    expect packed(sample, "--threshold 29.5").exit_code == 2
     expect run_command("pack in -o no/reef --tolerance 0 --threshold 29").exit_code == 3
   })
 }
@@ -315,7 +317,7 @@ test "an output never replaces an input that was piped in" with scenarios {
 
 test "whatever fails, the archive is the old one or the new one" with scenarios {
   with_tool(() => {
-    expect packed("--tolerance 1").exit_code == 0
+    expect packed(sample, "--tolerance 1 --threshold 29.5").exit_code == 0
     check_all_or_nothing("pack in -o reef --force --tolerance 0 --threshold 29.5", reads: [
       "unpack reef",
     ])
@@ -324,7 +326,7 @@ test "whatever fails, the archive is the old one or the new one" with scenarios 
 
 test "a lossy copy doesn't replace the only exact one" with scenarios {
   with_tool(() => {
-    expect packed("--tolerance 0").exit_code == 0
+    expect packed(sample, "--tolerance 0 --threshold 29.5").exit_code == 0
     outcome = match each(0..3) {
       0 => run_command("pack - -o reef --tolerance 0.1 --threshold 29", input: sample)
       1 => run_command("pack in -o reef --tolerance 0.1 --threshold 29")
@@ -364,7 +366,7 @@ test "an output is written just when there's nothing in its file" (
 ) with scenarios {
   set_time_limit(120s)
   with_tool(() => {
-    expect packed("--tolerance 0").exit_code == 0
+    expect packed(sample, "--tolerance 0 --threshold 29.5").exit_code == 0
     expect job.run(false, "-o expected") == CommandResult {}
     held: List<u8>? = match existing {
       :nothing => none
@@ -387,7 +389,7 @@ test "an output is written just when there's nothing in its file" (
 test "a file that's filled while a command waits for its input is kept" with scenarios {
   job = each(Job.all)
   with_tool(() => {
-    expect packed("--tolerance 0").exit_code == 0
+    expect packed(sample, "--tolerance 0 --threshold 29.5").exit_code == 0
     if each(false, true) { write_file("mine", "") }
     waiting = start_command("{job.command(true)} -o mine")
     expect waiting.wait_for_exit(1s) is none
@@ -415,7 +417,7 @@ test "a file that appears while an output is being written is kept"
 test "a file is refused by name before the input is read, and --force replaces it" with scenarios {
   job = each(Job.all)
   with_tool(() => {
-    expect packed("--tolerance 0").exit_code == 0
+    expect packed(sample, "--tolerance 0 --threshold 29.5").exit_code == 0
 
     // A piped input can't have come from a file of the other kind.
     write_file("mine", if job == :pack { Job.unpack.bytes() } else { Job.pack.bytes() })
@@ -435,7 +437,7 @@ test "a file is refused by name before the input is read, and --force replaces i
 test "--force does nothing without -o" with scenarios {
   job = each(Job.unpack, Job.chart, Job.heat)
   with_tool(() => {
-    expect packed("--tolerance 0").exit_code == 0
+    expect packed(sample, "--tolerance 0 --threshold 29.5").exit_code == 0
     expect job.run(false, "--force") == CommandResult { stdout: job.run(false, "").stdout }
   })
 }
@@ -450,8 +452,7 @@ const cut_table = "time,2m,9m\n0,29.51,24.03\n60,29.50,2"
 
 test "a table that may have been cut off is packed, with a warning" with scenarios {
   with_tool(() => {
-    write_file("in", cut_table)
-    expect packed("--tolerance 0") == warned("in", 3)
+    expect packed(cut_table, "--tolerance 0 --threshold 29.5") == warned("in", 3)
     expect run_command("unpack reef").stdout == "time,2m,9m\n0,29.51,24.03\n60,29.50,2.00\n"
     expect run_command("pack - -o piped --tolerance 0 --threshold 29", input: cut_table)
       == warned("-", 3)
@@ -465,12 +466,10 @@ test "wherever a table is cut, it's refused, or warned of unless its last line i
   with_tool(() => {
     for size in 0..=whole.size {
       text = whole.bytes[..size]
-      write_file("in", concat([text, "\n"]))
-      ended = packed("--tolerance 0")
+      ended = packed(concat([text, "\n"]), "--tolerance 0 --threshold 29.5")
       expected = read_file_bytes("reef")
 
-      write_file("in", text)
-      outcome = packed("--tolerance 0")
+      outcome = packed(text, "--tolerance 0 --threshold 29.5")
 
       // A heading can't hold a lone carriage return.
       if text.ends_with("t,1,2\r") {
@@ -498,8 +497,7 @@ test "wherever a table is cut, it's refused, or warned of unless its last line i
 
 test "a cut table that isn't saved gets only its error" with scenarios {
   with_tool(() => {
-    write_file("in", "t,1\n0,29.500000000000004")
-    expect packed("--tolerance 0")
+    expect packed("t,1\n0,29.500000000000004", "--tolerance 0 --threshold 29.5")
       == refused(1, "some readings have more than 7 decimal places, so the tolerance can't be 0")
 
     unsaved = run_command("pack in -o no/reef --tolerance 1 --threshold 29")
@@ -537,18 +535,6 @@ test "a table is kept, and its one hot moment is marked though its column's mean
 
 const heat_titles = "sensor,hours,hot_hours,spells,longest_hours,degree_hours,least,most"
 
-fn printed(lines: [Text]) -> CommandResult { CommandResult { stdout: lines.join("\n") + "\n" } }
-
-// Runs a scene in which the table has been packed as `reef`.
-fn with_archive(text: Str, tolerance: Str, threshold: Str, scene: fn()) {
-  with_tool(() => {
-    write_file("in", text)
-    expect run_command("pack in -o reef --tolerance {tolerance} --threshold {threshold}")
-      == CommandResult {}
-    scene()
-  })
-}
-
 const night = """
   time,9m,2m,5m
   2026-03-01T21:30:00+10:00,28.0,29.5,
@@ -576,7 +562,8 @@ const shuffled = """
 
 test "heat has a row for each sensor, shallowest first, over all time or between two instants"
     with scenarios {
-  with_archive(night, "0.04", "29.47", () => {
+  with_tool(() => {
+    expect packed(night, "--tolerance 0.04 --threshold 29.47") == CommandResult {}
     expect run_command("heat reef") == printed([
       heat_titles,
       "2m,6.0000,5.0000,3,3.0000,3.6500,3.4600,3.8500",
@@ -594,7 +581,8 @@ test "heat has a row for each sensor, shallowest first, over all time or between
 }
 
 test "--interval replaces every sensor's, even one that has a single reading" with scenarios {
-  with_archive(shuffled, "0", "29", () => {
+  with_tool(() => {
+    expect packed(shuffled, "--tolerance 0 --threshold 29") == CommandResult {}
     expect run_command("heat reef --interval 400 --to 86400") == printed([
       heat_titles,
       "3m,0.7222,0.4444,2,0.3333,0.6111,0.6111,0.6112",
@@ -604,7 +592,8 @@ test "--interval replaces every sensor's, even one that has a single reading" wi
 }
 
 test "a base is from -50 up to the threshold, and an interval is above 0" with scenarios {
-  with_archive("t,1\n0,30\n3600,29\n", "0", "29.47", () => {
+  with_tool(() => {
+    expect packed("t,1\n0,30\n3600,29\n", "--tolerance 0 --threshold 29.47") == CommandResult {}
     for option in [
       "base 29.470001", "base 150", "base -50.000001", "base 1.0000001", "base warm", "interval 0",
       "interval -1", "interval 1.0000001", "interval 1h",
@@ -623,7 +612,8 @@ test "a base is from -50 up to the threshold, and an interval is above 0" with s
 }
 
 test "heat writes nothing if no time is covered, or if it fails as a chart would" with scenarios {
-  with_archive("t,1,2\n0,30,\n60,30,30\n", "0", "29", () => {
+  with_tool(() => {
+    expect packed("t,1,2\n0,30,\n60,30,30\n", "--tolerance 0 --threshold 29") == CommandResult {}
     no_time = refused(1, "there is no covered time to report")
     for period in ["--to 0", "--from 120", "--from 30 --to 30", "--from 40 --to 20"] {
       expect run_command("heat reef -o out {period}") == no_time
@@ -635,15 +625,17 @@ test "heat writes nothing if no time is covered, or if it fails as a chart would
     expect run_command("heat in -o out") == refused(1, "in: this isn't a reef archive")
     expect run_command("heat reef -o no/out").exit_code == 3
 
-    write_file("in", each("t,1\n", "t,1\n0,30\n0,31\n"))
-    expect packed("--tolerance 0").exit_code == 0
+    timeless = each("t,1\n", "t,1\n0,30\n0,31\n")
+    expect packed(timeless, "--tolerance 0 --threshold 29.5").exit_code == 0
     expect run_command("heat reef -o out") == no_time
     expect read_file("out") is none
   })
 }
 
 test "heat writes a sensor's heading as unpack does" with scenarios {
-  with_archive("t,\" 2 m\",\"3\rm\",+4.50\n0,30,30,30\n60,30,30,30\n", "0", "29", () => {
+  text = "t,\" 2 m\",\"3\rm\",+4.50\n0,30,30,30\n60,30,30,30\n"
+  with_tool(() => {
+    expect packed(text, "--tolerance 0 --threshold 29") == CommandResult {}
     names = run_command("heat reef").stdout.lines()[1..].map(line => line.cut(',').0)
     expect "t,{names.join(",")}" == run_command("unpack reef").stdout.lines()[0]
   })
@@ -653,7 +645,9 @@ test "least and most hold readings that are finer than a tick" with scenarios {
   // Each reading covers 100,000 hours, so a hundredth of a tick shows in the last place.
   hundredths = each(1, 99, 101, 899, 901, 999, 1001, 1099, 1899, 1901, 1999)
   excess = Exact.units(hundredths * 1000)
-  with_archive("t,1\n0,{exact("29") + excess}\n", "0.000001", "29", () => {
+  text = "t,1\n0,{exact("29") + excess}\n"
+  with_tool(() => {
+    expect packed(text, "--tolerance 0.000001 --threshold 29") == CommandResult {}
     cells = run_command("heat reef --interval 360000000").stdout.lines()[1].split(',').list()
     expect exact(cells[6]) <= excess * 100_000 <= exact(cells[7])
     expect exact(cells[7]) - exact(cells[5]) == exact("0.1")
@@ -661,7 +655,9 @@ test "least and most hold readings that are finer than a tick" with scenarios {
 }
 
 test "the longest interval and the widest degrees overflow nothing" with scenarios {
-  with_archive("t,1\n-62167219200,150\n253402300799,150\n", "150", "149.5", () => {
+  text = "t,1\n-62167219200,150\n253402300799,150\n"
+  with_tool(() => {
+    expect packed(text, "--tolerance 150 --threshold 149.5") == CommandResult {}
     expect run_command("heat reef --base -50 --interval 9223372036854.775807") == printed([
       heat_titles,
       "1,2649705988.0149,2649705988.0149,1,2649705988.0149,529941197602.9875,528616344608.9800,927397095805.2283",
@@ -672,7 +668,8 @@ test "the longest interval and the widest degrees overflow nothing" with scenari
 const daily_titles = "day,{heat_titles},degree_weeks"
 
 test "--daily cuts a spell at the midnight of the table's own zone" with scenarios {
-  with_archive(night, "0.04", "29.47", () => {
+  with_tool(() => {
+    expect packed(night, "--tolerance 0.04 --threshold 29.47") == CommandResult {}
     expect run_command("heat reef --daily --base 28.47") == printed([
       daily_titles,
       "2026-03-01,2m,2.5000,2.5000,1,2.5000,3.8250,3.7350,3.9250,0.0228",
@@ -687,7 +684,8 @@ test "--daily cuts a spell at the midnight of the table's own zone" with scenari
 
 test "degree-weeks reach back 83 calendar days, and days with no covered time have no rows"
     with scenarios {
-  with_archive(shuffled, "0", "29", () => {
+  with_tool(() => {
+    expect packed(shuffled, "--tolerance 0 --threshold 29") == CommandResult {}
     expect run_command("heat reef --daily") == printed([
       daily_titles,
       "0,3m,0.8500,0.5167,1,0.5167,0.6833,0.6833,0.6834,0.0041",
@@ -701,7 +699,8 @@ test "degree-weeks reach back 83 calendar days, and days with no covered time ha
 }
 
 test "one reading can cover many days, and its degree-weeks stop growing after 84" with scenarios {
-  with_archive("t,1\n-43200,30\n", "0", "29", () => {
+  with_tool(() => {
+    expect packed("t,1\n-43200,30\n", "--tolerance 0 --threshold 29") == CommandResult {}
     lines = run_command("heat reef --daily --interval 8640000").stdout.lines()
     expect lines.size == 102
     expect lines[1] == "-1,1,12.0000,12.0000,1,12.0000,12.0000,12.0000,12.0000,0.0714"
@@ -715,9 +714,9 @@ test "one reading can cover many days, and its degree-weeks stop growing after 8
 }
 
 test "days keep the first row's zone, even at the calendar's ends" with scenarios {
-  rows =
-    "2026-03-01T23:00-03:30,30\n2026-03-02T03:00Z,30\n0000-01-01T00:00Z,30\n9999-12-31T23:59Z,30\n"
-  with_archive("t,1\n{rows}", "0", "29", () => {
+  text = "t,1\n2026-03-01T23:00-03:30,30\n2026-03-02T03:00Z,30\n0000-01-01T00:00Z,30\n9999-12-31T23:59Z,30\n"
+  with_tool(() => {
+    expect packed(text, "--tolerance 0 --threshold 29") == CommandResult {}
     lines = run_command("heat reef --daily --interval 14400").stdout.lines()[1..]
     expect lines.map(line => line.split(',').list()[..3].join(" ")) == [
       "-0001-12-31 1 3.5000",
@@ -730,20 +729,17 @@ test "days keep the first row's zone, even at the calendar's ends" with scenario
   })
 }
 
+const long_readings = """
+  time,2m,9m
+  2026-03-01T06:00:00Z,30.1218,24.0391
+  2026-03-01T07:00:00Z,29.4982,
+  2026-03-01T08:00:00Z,27.9990,24.700000000003
+
+  """
+
 test "--places rounds every reading, and heat and info go by the whole tolerance" with scenarios {
   with_tool(() => {
-    write_file(
-      "in",
-      """
-        time,2m,9m
-        2026-03-01T06:00:00Z,30.1218,24.0391
-        2026-03-01T07:00:00Z,29.4982,
-        2026-03-01T08:00:00Z,27.9990,24.700000000003
-
-        """,
-    )
-    expect run_command("pack in -o reef --tolerance 0.006 --threshold 29 --places 2")
-      == CommandResult {}
+    expect packed(long_readings, "--tolerance 0.006 --threshold 29 --places 2") == CommandResult {}
     expect run_command("unpack reef") == printed([
       "time,2m,9m",
       "2026-03-01T06:00:00Z,30.12,24.04",
@@ -756,16 +752,17 @@ test "--places rounds every reading, and heat and info go by the whole tolerance
       "9m,4.0000,0.0000,0,0.0000,0.0000,0.0000,0.0000",
     ])
 
-    expect run_command("pack in -o plain --tolerance 0.006 --threshold 29") == CommandResult {}
+    expect packed(long_readings, "--tolerance 0.006 --threshold 29", out: "plain")
+      == CommandResult {}
     expect run_command("info reef") == run_command("info plain")
     expect run_command("chart reef").stdout.contains(">3 moments.")
   })
 }
 
 test "--places leaves times, headings and codes alone, and zero has no sign" with scenarios {
+  text = "t,2.75m,10.125m\n0.125,31.2,-1.8\n60.125,84.9,-0.3\n120.125,85.0,NA\n"
   with_tool(() => {
-    write_file("in", "t,2.75m,10.125m\n0.125,31.2,-1.8\n60.125,84.9,-0.3\n120.125,85.0,NA\n")
-    expect run_command("pack in -o reef --tolerance 0.6 --threshold 29 --missing 85 --places 0")
+    expect packed(text, "--tolerance 0.6 --threshold 29 --missing 85 --places 0")
       == CommandResult {}
     expect run_command("unpack reef")
       == printed(["t,2.75m,10.125m", "0.125,31,-2", "60.125,85,0", "120.125,,"])
@@ -774,8 +771,9 @@ test "--places leaves times, headings and codes alone, and zero has no sign" wit
 
 test "--places changes nothing if no reading has more" with scenarios {
   text = "time,2m,9m\n0,30.1,24\n60,27.5,23.9\n"
-  with_archive(text, "0.04", "29", () => {
-    expect run_command("pack in -o same --tolerance 0.04 --threshold 29 --places {each(1, 5, 7)}")
+  with_tool(() => {
+    expect packed(text, "--tolerance 0.04 --threshold 29") == CommandResult {}
+    expect packed(text, "--tolerance 0.04 --threshold 29 --places {each(1, 5, 7)}", out: "same")
       == CommandResult {}
     expect run_command("unpack same") == printed(["time,2m,9m", "0,30.1,24.0", "60,27.5,23.9"])
     expect read_file_bytes("same") == read_file_bytes("reef")
@@ -783,9 +781,9 @@ test "--places changes nothing if no reading has more" with scenarios {
 }
 
 test "zeros at a reading's end are places, and need no tolerance to drop" with scenarios {
+  text = "t,1,2,3\n0,28.1200,-0.000000000,29.5\n"
   with_tool(() => {
-    write_file("in", "t,1,2,3\n0,28.1200,-0.000000000,29.5\n")
-    expect packed("--tolerance 0 --places 2") == CommandResult {}
+    expect packed(text, "--tolerance 0 --threshold 29.5 --places 2") == CommandResult {}
     expect run_command("unpack reef") == printed(["t,1,2,3", "0,28.12,0.00,29.50"])
   })
 }
@@ -793,7 +791,7 @@ test "zeros at a reading's end are places, and need no tolerance to drop" with s
 test "--places is a whole number from 0 to 7, and is in the help" with scenarios {
   with_tool(() => {
     for value in ["8", "-1", "2.0", "1.5", "two", "", "1e0", "99999999999999999999"] {
-      outcome = packed("--tolerance 0.04 --places={value}")
+      outcome = packed(sample, "--tolerance 0.04 --threshold 29.5 --places={value}")
       expect outcome.exit_code == 2 and outcome.stderr.contains("places")
     }
 
@@ -813,10 +811,11 @@ test "a table that can't be rounded within the tolerance is refused, with the le
     ("29.500000000001", "0.01", "29.51"),
     ("28.003000000001", "0.003001", "28.00"),
   )
+  text = "t,2m,9m\n0,,28.001\n60,{cell},24.700000000003\n"
+  options = "--threshold 29.5 --places 2"
   with_tool(() => {
-    write_file("in", "t,2m,9m\n0,,28.001\n60,{cell},24.700000000003\n")
     for tolerance in [exact("0"), exact(needed) - exact("0.000001")] {
-      expect packed("--places 2 --tolerance {tolerance.text().without_trailing_zeros()}")
+      expect packed(text, "{options} --tolerance {tolerance.text().without_trailing_zeros()}")
         == refused(
           1,
           "with --places 2, the reading of '2m' at 60 needs a tolerance of {needed} to be rounded on its side of the threshold",
@@ -824,7 +823,7 @@ test "a table that can't be rounded within the tolerance is refused, with the le
     }
 
     expect read_file_bytes("reef") is none
-    expect packed("--places 2 --tolerance {needed}") == CommandResult {}
+    expect packed(text, "{options} --tolerance {needed}") == CommandResult {}
     expect run_command("unpack reef") == printed(["t,2m,9m", "0,,28.00", "60,{restored},24.70"])
   })
 }
@@ -832,8 +831,8 @@ test "a table that can't be rounded within the tolerance is refused, with the le
 test "a reading that equals a threshold with more places is refused, and the old archive is kept"
     with scenarios {
   with_tool(() => {
-    expect packed("--tolerance 0") == CommandResult {}
-    expect packed("--tolerance 150 --places 0") == refused(
+    expect packed(sample, "--tolerance 0 --threshold 29.5") == CommandResult {}
+    expect packed(sample, "--tolerance 150 --threshold 29.5 --places 0") == refused(
       1,
       "with --places 0, the reading of '2m' at 2026-03-01T06:01:00Z can't stay equal to the threshold, which has more places",
     )
@@ -843,7 +842,7 @@ test "a reading that equals a threshold with more places is refused, and the old
 
 test "a rounded archive is known for one when the input is piped" with scenarios {
   with_tool(() => {
-    expect packed("--tolerance 0.1 --places 1") == CommandResult {}
+    expect packed(sample, "--tolerance 0.1 --threshold 29.5 --places 1") == CommandResult {}
     job = each(Job.unpack, Job.chart, Job.heat)
     saved = job.bytes()
     outcome = job.run(true, "-o reef --force")
