@@ -505,31 +505,40 @@ test "a cut table that isn't saved gets only its error" with scenarios {
   })
 }
 
-test "a table is kept, and its one hot moment is marked though its column's mean is cool"
-    with scenarios {
-  text = "time,2m,9m\n0,30.00,24.03\n1,27.00,24.10\n50000,29.00,24.20\n100000,28.00,24.30\n"
-  with_tool(() => {
-    write_file("t.csv", text)
-    write_file("cut.csv", cut_table)
-    expect run_command("pack t.csv -o a.reef --tolerance 0 --threshold 29") == CommandResult {}
-    expect run_command("unpack a.reef -o t.csv")
-      == refused(2, "t.csv already has something in it. To replace it, use --force")
-    expect run_command(
-      "pack - -o a.reef --tolerance 0.1 --threshold 29",
-      input: "time,5m\n0,26.50\n",
-    ) == refused(2, "a.reef already has something in it. To replace it, use --force")
-    expect run_command("chart a.reef -o a.reef --force")
-      == refused(2, "--out would replace the input")
-    expect run_command("unpack a.reef --force") == CommandResult { stdout: text }
+// Its first two moments share a column of the chart, and only the first is hot.
+const brief_peak =
+  "time,2m,9m\n0,30.00,24.03\n1,27.00,24.10\n50000,29.00,24.20\n100000,28.00,24.30\n"
 
-    expect run_command("chart a.reef -o layers.svg") == CommandResult {}
+test "a table and its archive are both kept when other commands would replace them" with scenarios {
+  with_tool(() => {
+    expect packed(brief_peak, "--tolerance 0 --threshold 29") == CommandResult {}
+    expect run_command("unpack reef -o in")
+      == refused(2, "in already has something in it. To replace it, use --force")
+    expect run_command("pack - -o reef --tolerance 0.1 --threshold 29", input: "time,5m\n0,26.50\n")
+      == refused(2, "reef already has something in it. To replace it, use --force")
+    expect run_command("chart reef -o reef --force") == refused(2, "--out would replace the input")
+    expect run_command("unpack reef --force") == CommandResult { stdout: brief_peak }
+  })
+}
+
+test "one hot moment is marked, though its column's mean is cool" with scenarios {
+  with_tool(() => {
+    expect packed(brief_peak, "--tolerance 0 --threshold 29") == CommandResult {}
+    expect run_command("chart reef -o layers.svg") == CommandResult {}
     picture = pictures.read(read_file("layers.svg") else "")
     expect (picture.strip?.marks else []).map(mark => F64(mark.x))
       == [pictures.place(picture.times, 0.0)]
+  })
+}
 
-    expect run_command("pack cut.csv -o a.reef --force --tolerance 0 --threshold 29")
+test "with --force, a cut table replaces an archive, and the warning names its file"
+    with scenarios {
+  with_tool(() => {
+    expect packed(brief_peak, "--tolerance 0 --threshold 29") == CommandResult {}
+    write_file("cut.csv", cut_table)
+    expect run_command("pack cut.csv -o reef --force --tolerance 0 --threshold 29")
       == warned("cut.csv", 3)
-    expect run_command("unpack a.reef").stdout == "time,2m,9m\n0,29.51,24.03\n60,29.50,2.00\n"
+    expect run_command("unpack reef").stdout == "time,2m,9m\n0,29.51,24.03\n60,29.50,2.00\n"
   })
 }
 
