@@ -1,4 +1,4 @@
-import ./moorings { Visitor, layered, renewed_at, swell, usual_limits }
+import ./moorings { Visitor, archived, layered, renewed_at, swell, usual_limits }
 import ./range_coder
 import ./record { Depth, Sensor }
 import ./sheet
@@ -11,7 +11,7 @@ fn expect_round_trip(
   block_size: BlockSize,
   asked_places: Places = 7,
 ) {
-  Contents { header, record: restored, .. } = unpack(pack(record, limits, block_size, asked_places))
+  Contents { header, record: restored, .. } = archived(record, block_size, limits, asked_places)
   places = min(record.heading.places, asked_places)
   expect restored.heading == Heading { ..record.heading, places } and restored.times == record.times
   expect header.limits == limits
@@ -181,7 +181,7 @@ test "a forged archive doesn't crash the reader" {
   }
 }
 
-fn renewals(record: Record) -> List<Int> { renewed_at(unpack(pack(record, usual_limits, 100))) }
+fn renewals(record: Record) -> List<Int> { renewed_at(archived(record)) }
 
 test "steady water needs one profile, however it's moved" {
   expect renewals(moorings.wavy(24, 400)) == [0]
@@ -206,7 +206,7 @@ fn lift_miss(contents: Contents, minute: Int) -> F64 {
 }
 
 test "the stored displacements follow the real waves" {
-  contents = unpack(pack(moorings.wavy(24, 300), usual_limits, 300))
+  contents = archived(moorings.wavy(24, 300), 300)
   for minute in 0..300 { expect lift_miss(contents, minute).abs() < 0.25 }
 }
 
@@ -216,7 +216,7 @@ test "one wild moment doesn't lose the waves that follow it" {
     if minute == wild { degrees_read } else { layered(depth + swell(minute)) }
   })
 
-  contents = unpack(pack(record, usual_limits, 300))
+  contents = archived(record, 300)
   misses = List.filled_by(299 - wild, at => lift_miss(contents, wild + 1 + at))
 
   // The lift is measured from the profile, which may rest a little above or below the water.
@@ -234,8 +234,8 @@ test "a dead sensor changes nothing else, wherever it hangs" {
     with_dead.readings.extend(working.row(moment)[5..])
   }
 
-  plain = unpack(pack(working, usual_limits, 120))
-  other = unpack(pack(with_dead, usual_limits, 120))
+  plain = archived(working, 120)
+  other = archived(with_dead, 120)
   expect other.movement == plain.movement and renewed_at(plain) == [0]
   expect other.record.readings.filter(cell => cell is not none) == plain.record.readings
 }
@@ -253,7 +253,7 @@ test "waves get a profile even if every other row is blank" {
     if minute % 2 == 0 { none } else { layered(depth + swell(minute)) }
   })
 
-  expect renewed_at(unpack(pack(record, usual_limits, usual_block_size))) == [0]
+  expect renewed_at(archived(record, usual_block_size)) == [0]
 }
 
 // A plain coder, with no profile. It corrects each sensor's last reading.

@@ -1,5 +1,5 @@
 import ./archive
-import ./moorings { Visitor, layered, renewed_at, swell, usual_limits }
+import ./moorings { Visitor, archived, layered, renewed_at, swell, usual_limits }
 import ./profile { at_rest }
 
 // Returns how many bytes a new profile would save in each block, when each block is coded the
@@ -25,7 +25,7 @@ test "an archive has a new profile in just the blocks where that saves a byte or
   for sensor_count in 12..24 {
     for moment_count in 61..90 {
       record = moorings.changing(sensor_count, moment_count, 60)
-      contents = archive.unpack(archive.pack(record, usual_limits, 60))
+      contents = archived(record, 60)
       saved = savings(record, contents.header.span, 60)
       expect saved[0] > 0
       expect renewed_at(contents) == if saved[1] > 0 { [0, 60][..] } else { [0][..] }
@@ -68,7 +68,7 @@ test "a profile is learned from all of the string, whichever rows its sensors ar
 
 // The profile that's on trial for the minutes 200 to 299.
 fn learned_from_third_block(record: Record) -> Profile? {
-  span = archive.unpack(archive.pack(record, usual_limits, 100)).header.span
+  span = archived(record).header.span
   coder = Coder.new(Quantizer.new(usual_limits, 3), record.heading.sensors, span)
   coder.learn(record.block(200, 100))
 }
@@ -90,7 +90,7 @@ test "a sensor has no say in a profile that's learned while it's failed, whereve
   record = moorings.with_visitor(plain, Visitor { depth: meters * 1_000, start, minutes })
   expect learned_from_third_block(record) == learned_from_third_block(plain)
 
-  contents = archive.unpack(archive.pack(record, usual_limits, 100))
+  contents = archived(record)
   expect renewed_at(contents).has(200)
   for minute in 200..300 {
     expect contents.movement.lifts[minute] is some(lift) and (lift - swell(minute)).abs() < 0.5

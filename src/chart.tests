@@ -1,11 +1,9 @@
 import ./degrees { Reading }
-import ./moorings { Visitor, layered, renewed_at, swell, usual_limits }
+import ./moorings { Visitor, archived, layered, renewed_at, swell, usual_limits }
 import ./pictures { Picture, place }
 import ./record { Depth, Heading, Record }
 
-fn chart_of(record: Record) -> Text? {
-  draw(archive.unpack(archive.pack(record, usual_limits, 100)), none, none)
-}
+fn chart_of(record: Record) -> Text? { draw(archived(record), none, none) }
 
 fn count_of(record: Record, piece: Str) -> Int { (chart_of(record) else "").count(piece) }
 
@@ -77,8 +75,7 @@ test "any record with a moment can be drawn" (
 const minute = 60_000_000
 
 fn picture_of(record: Record, from: Stamp? = none, to: Stamp? = none) -> Picture {
-  contents = archive.unpack(archive.pack(record, usual_limits, 100))
-  pictures.read(draw(contents, from, to) else panic("there are moments"))
+  pictures.read(draw(archived(record), from, to) else panic("there are moments"))
 }
 
 test "depth runs down the page, lift up it and time across it, each in even steps" {
@@ -303,7 +300,7 @@ test "a lift is drawn at just the moments that have a profile and a working sens
   })
 
   picture = picture_of(record)
-  first_profile = renewed_at(archive.unpack(archive.pack(record, usual_limits, 100))).first()
+  first_profile = renewed_at(archived(record)).first()
   for moment in 0..160 {
     is_measured =
       moment >= (first_profile else 160) and record.row(moment).any(cell => cell is not none)
@@ -327,7 +324,7 @@ test "however far some sensors hang from the rest, a chart has no false waves, a
     record = moorings.with_visitor(record, Visitor { depth, start: 0, minutes })
   }
 
-  contents = archive.unpack(archive.pack(record, usual_limits, 100))
+  contents = archived(record)
   svg = draw(contents, none, none) else panic("there are moments")
   picture = pictures.read(svg)
   reach = F64(10 * unit) / 1000.0
@@ -347,7 +344,7 @@ test "however far some sensors hang from the rest, a chart has no false waves, a
 test "a lift is only excused in the times that lack it, below their labels and on the page" {
   visitor = Visitor { depth: 60_000, start: 0, minutes: 100 }
   record = moorings.with_visitor(moorings.changing(24, 400, 200), visitor)
-  contents = archive.unpack(archive.pack(record, usual_limits, 100))
+  contents = archived(record)
   expect not (draw(contents, 200 * minute, none) else panic("there are moments")).contains(excuse)
 
   svg = draw(contents, none, none) else panic("there are moments")

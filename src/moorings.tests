@@ -1,6 +1,6 @@
-// Made-up records, for other modules' tests.
+// Made-up records and their archives, for other modules' tests.
 import math { tau }
-import ./archive { Contents }
+import ./archive { BlockSize, Contents }
 import ./correction { Limits }
 import ./degrees { Places, Reading }
 import ./record { Depth, Heading, Record, Sensor }
@@ -75,6 +75,16 @@ pub fn with_visitor(record: Record, visitor: Visitor) -> Record {
   }
 
   joined
+}
+
+// Packs a record, and returns what unpacking that gives.
+pub fn archived(
+  record: Record,
+  block_size: BlockSize = 100,
+  limits: Limits = usual_limits,
+  places: Places = 7,
+) -> Contents {
+  archive.unpack(archive.pack(record, limits, block_size, places))
 }
 
 // The moments at which an archive's profiles begin.

@@ -1,5 +1,5 @@
 import ./correction { Limits }
-import ./moorings
+import ./moorings { archived }
 
 const minute = 60_000_000
 
@@ -7,7 +7,7 @@ const minute = 60_000_000
 fn recorded_at(minutes: [Int]) -> Contents {
   var record = moorings.sampled(1, minutes.size, (_, moment) => 20.0 + F64(minutes[moment]))
   record.times = minutes.map(at => Stamp(at * minute))
-  archive.unpack(archive.pack(record, Limits { tolerance: 0, threshold: 0 }, 100))
+  archived(record, limits: Limits { tolerance: 0, threshold: 0 })
 }
 
 fn shown(found: Slices?) -> List<F64?> {
@@ -61,7 +61,7 @@ test "in any range of times, just the whole archive's pauses are blank" (
   // The rows are out of order.
   var record = moorings.sampled(1, minutes.size, (_, _) => 30.0)
   record.times = minutes.sorted_by(at => at % 7).map(at => Stamp(at * minute))
-  contents = archive.unpack(archive.pack(record, moorings.usual_limits, 100))
+  contents = archived(record)
 
   (one, other) = (Int(ends.0) % times.size, Int(ends.1) % times.size)
   for (first, last) in [(0, times.size - 1), (min(one, other), max(one, other))] {
