@@ -71,8 +71,7 @@ test "a record with no moments, or no working sensor, comes back" {
 }
 
 test "the check sees each kind of wrong copy" {
-  original =
-    moorings.sampled(4, 1, (depth, _) => [26.0, 26.999, 27.0].get(depth.to_int_clamped(1, 4) - 1))
+  original = moorings.by_sensor(4, 1, (sensor, _) => [26.0, 26.999, 27.0].get(sensor))
   expect matches(original, original, usual_limits)
 
   var wrong = copy original

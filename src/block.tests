@@ -48,8 +48,8 @@ test "a profile is learned from all of the string, whichever rows its sensors ar
 ) {
   // Each logger has a third of the string, and no third's water could be guessed from the others'.
   water = [28.0, 22.0, 25.0]
-  record = moorings.sampled(12, archive.usual_block_size, (depth, row) => {
-    third = (depth.to_int_clamped(1, 12) - 1) / 4
+  record = moorings.by_sensor(12, archive.usual_block_size, (sensor, row) => {
+    third = sensor / 4
     if schedules[third].has(row) { water[third] } else { none }
   })
 

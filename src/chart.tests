@@ -135,26 +135,33 @@ test "a failed sensor doesn't hide a working one at the same depth" {
 }
 
 test "a dead sensor just beyond the only working one isn't shown" {
-  var record = moorings.sampled(2, 2, (nth, _) => if nth == 1.0 { 30.0 } else { none })
+  var record = moorings.by_sensor(2, 2, (sensor, _) => if sensor == 0 { 30.0 } else { none })
   record.heading = moorings.heading([5_000, each(4_500, 5_500, 6_000)], 3)
 
   // The legend has the only gray.
   expect count_of(record, failed_color) == 1
 }
 
+// The threshold is 27.
 table Water | degrees: F64? {
-  hot       | 30.0
-  cool      | 24.0
+  cool      | 20.0
+  just_cool | 26.999
+  equal     | 27.0
+  just_hot  | 27.001
+  hot       | 31.0
   failed    | none
 }
+
+// This is far from the threshold, so blending it with a little of its neighbor's keeps its side.
+type PlainWater = Water where it is :cool | :hot | :failed
 
 type Meters = Int where 1 <= it <= 3
 
 test "a depth is hot if any sensor there is, and gray only if all have failed" (
-  sensors: [(Meters, Water); 5],
+  sensors: [(Meters, PlainWater); 5],
 ) {
   set_time_limit(120s)
-  var record = moorings.sampled(5, 11, (nth, _) => sensors[nth.to_int_clamped(1, 5) - 1].1.degrees)
+  var record = moorings.by_sensor(5, 11, (sensor, _) => sensors[sensor].1.degrees)
   for at, (meters, _) in sensors { record.heading.sensors[at].depth = meters * 1_000 }
   working = sensors.filter(((_, water)) => water != :failed).map(((meters, _)) => meters)
   (top, bottom) = (working.min() else return, working.max() else return)
@@ -173,8 +180,7 @@ test "a depth is hot if any sensor there is, and gray only if all have failed" (
 
 // Returns what's drawn for one moment, which fills every column alike.
 fn layers_of(sensors: [(Depth, Water)]) -> List<pictures.Bar> {
-  row = sensors.map(((_, water)) => water.degrees)
-  var record = moorings.sampled(row.size, 1, (nth, _) => row[nth.to_int_clamped(1, row.size) - 1])
+  var record = moorings.by_sensor(sensors.size, 1, (sensor, _) => sensors[sensor].1.degrees)
   record.heading = moorings.heading(sensors.map(((depth, _)) => depth), 3)
   picture_of(record).bars.filter(bar => bar.x == left)
 }
@@ -386,28 +392,18 @@ test "a string that never works has a strip with no marks" {
   expect strip_of(picture).label.contains("no reading is above the threshold")
 }
 
-table Heat  | degrees: F64? {
-  cool      | 20.0
-  just_cool | 26.999
-  equal     | 27.0
-  just_hot  | 27.001
-  hot       | 31.0
-  failed    | none
-}
-
 // These are so near each other, or so far apart, that some share a column and some don't.
 const odd_seconds = [0, 1, 2, 40, 50, 700, 50_001, 99_950, 99_999, 100_003]
 
 type Nth = Int where 0 <= it < 10
 
 test "just the columns that hold a reading above the threshold are marked" (
-  rows: [(Nth, [Heat; 3]); 6],
+  rows: [(Nth, [Water; 3]); 6],
   from: Nth?,
   to: Nth?,
 ) {
   set_time_limit(120s)
-  var record =
-    moorings.sampled(3, 6, (nth, moment) => rows[moment].1[nth.to_int_clamped(1, 3) - 1].degrees)
+  var record = moorings.by_sensor(3, 6, (sensor, moment) => rows[moment].1[sensor].degrees)
   record.times = rows.map(((nth, _)) => Stamp(odd_seconds[nth] * 1_000_000))
   record.heading.sensors[2].depth = 2_000
 
@@ -415,8 +411,8 @@ test "just the columns that hold a reading above the threshold are marked" (
   seconds = charted.map(((nth, _)) => odd_seconds[nth])
   (start, end) = (seconds.min() else return, seconds.max() else return)
   var expected = Set<Int>()
-  for at, (_, heats) in charted {
-    if not heats.has(:just_hot) and not heats.has(:hot) { continue }
+  for at, (_, waters) in charted {
+    if not waters.has(:just_hot) and not waters.has(:hot) { continue }
     if start == end {
       for x in 0..1080 { expected.add(x) }
     } else {

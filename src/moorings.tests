@@ -17,10 +17,15 @@ pub fn heading(depths: [Depth], places: Places) -> Heading {
 // Sensors a meter apart from 1 m down, read each minute to a thousandth of a degree. `water` is
 // given a depth and a minute.
 pub fn sampled(sensor_count: Size, moment_count: Size, water: fn(F64, Int) -> F64?) -> Record {
+  by_sensor(sensor_count, moment_count, (sensor, minute) => water(F64(sensor + 1), minute))
+}
+
+// The same, but `water` is given a sensor's index in place of its depth.
+pub fn by_sensor(sensor_count: Size, moment_count: Size, water: fn(Int, Int) -> F64?) -> Record {
   var readings = List<Reading?>()
   for moment in 0..moment_count {
-    for meters in 1..=sensor_count {
-      readings.push(water(F64(meters), moment).map(value => thousandths(value)))
+    for sensor in 0..sensor_count {
+      readings.push(water(sensor, moment).map(value => thousandths(value)))
     }
   }
 
