@@ -2,11 +2,28 @@ import ./archive
 import ./moorings { Visitor, archived, layered, renewed_at, swell, usual_limits }
 import ./profile { at_rest }
 
+fn quantizer_for(record: Record) -> Quantizer { Quantizer.new(usual_limits, record.heading.places) }
+
+fn coder_for(record: Record, shared_span: Span? = none) -> Coder {
+  Coder.new(quantizer_for(record), record.heading.sensors, shared_span)
+}
+
+fn as_one_block(record: Record) -> Moments { record.block(0, record.times.size) }
+
+// Writes the record as one block, with a profile that's learned from `lessons`, and reads it back.
+fn coded_lifts(record: Record, lessons: Moments) -> List<F64?> {
+  var coder = coder_for(record)
+  bytes = coder.trial(as_one_block(record), coder.learn(lessons)).bytes
+
+  var restored = Record { heading: record.heading, times: [], readings: [] }, movement = Movement {}
+  coder.read(bytes, record.times.size, edit restored, edit movement)
+  movement.lifts
+}
+
 // Returns how many bytes a new profile would save in each block, when each block is coded the
 // shorter way.
 fn savings(record: Record, span: Span, block_size: Size) -> List<Int> {
-  quantizer = Quantizer.new(usual_limits, record.heading.places)
-  var coder = Coder.new(quantizer, record.heading.sensors, span), found = List<Int>()
+  var coder = coder_for(record, span), found = List<Int>()
   for start in 0..record.times.size by block_size {
     moments = record.block(start, block_size)
     kept = coder.trial(moments, none)
@@ -53,24 +70,19 @@ test "a profile is learned from all of the string, whichever rows its sensors ar
     if schedules[third].has(row) { water[third] } else { none }
   })
 
-  quantizer = Quantizer.new(usual_limits, record.heading.places)
-  coder = Coder.new(quantizer, record.heading.sensors, none)
-  learned = coder.learn(Moments { times: record.times, readings: record.readings })
-    else panic("some sensors work")
+  learned = coder_for(record).learn(as_one_block(record)) else panic("some sensors work")
 
   // The curve rounds off the steps between thirds, but is nearest to each third's own water.
   for third, sensor in [0, 5, 11] {
     (steps, _) =
       sample(learned.curve, learned.span.station(record.heading.sensors[sensor].depth), at_rest)
-    expect (steps * F64(quantizer.step()) / 1000.0 - water[third]).abs() < 1.5
+    expect (steps * F64(quantizer_for(record).step()) / 1000.0 - water[third]).abs() < 1.5
   }
 }
 
 // The profile that's on trial for the minutes 200 to 299.
 fn learned_from_third_block(record: Record) -> Profile? {
-  span = archived(record).header.span
-  coder = Coder.new(Quantizer.new(usual_limits, 3), record.heading.sensors, span)
-  coder.learn(record.block(200, 100))
+  coder_for(record, archived(record).header.span).learn(record.block(200, 100))
 }
 
 type Meters = Int where 0 <= it <= 600
@@ -106,13 +118,7 @@ test "the lift follows the waves when a sensor starts beyond the profile in use"
 
   visitor = Visitor { depth: each(0, 24_001, 30_000, 500_000), start: 100, minutes: 100 }
   record = moorings.with_visitor(plain, visitor)
-  var coder = Coder.new(Quantizer.new(usual_limits, 3), record.heading.sensors, none)
-  early = coder.learn(record.block(0, 100))
-  bytes = coder.trial(Moments { times: record.times, readings: record.readings }, early).bytes
-
-  var restored = Record { heading: record.heading, times: [], readings: [] }, movement = Movement {}
-  coder.read(bytes, 200, edit restored, edit movement)
-  for minute, found in movement.lifts {
+  for minute, found in coded_lifts(record, record.block(0, 100)) {
     expect (found is none) == (160 <= minute < 170)
     if found is some(lift) and minute != 130 { expect (lift - swell(minute)).abs() < 1.0 }
   }
@@ -131,13 +137,9 @@ test "whatever upsets the sensors, the lift follows the waves once it's over" (u
   })
 
   // The profile is that of the true water, since wild readings would bend it.
-  var coder = Coder.new(Quantizer.new(usual_limits, 3), record.heading.sensors, none)
-  calm = coder.learn(Moments { times: record.times, readings: moorings.wavy(24, 320).readings })
-  bytes = coder.trial(Moments { times: record.times, readings: record.readings }, calm).bytes
-
-  var restored = Record { heading: record.heading, times: [], readings: [] }, movement = Movement {}
-  coder.read(bytes, 320, edit restored, edit movement)
+  calm = moorings.wavy(24, 320)
+  lifts = coded_lifts(record, as_one_block(calm))
   for minute in end..320 {
-    expect movement.lifts[minute] is some(lift) and (lift - swell(minute)).abs() < 1.0
+    expect lifts[minute] is some(lift) and (lift - swell(minute)).abs() < 1.0
   }
 }
