@@ -1,13 +1,10 @@
 #!/usr/bin/env python3
 """Unpacks the saved archives with the built program, whose optimized floats have to agree too."""
-import os
-import subprocess
 import zlib
-from pathlib import Path
 
-folder = Path(__file__).parent / "archives"
-listed = [line.split() for line in (folder / "restored.txt").read_text().splitlines() if line[0] != "#"]
-assert sorted(row[0] for row in listed) == sorted(path.name for path in folder.glob("*.reef"))
-for name, checksum, *_ in listed:
-    table = subprocess.check_output([os.environ["PROGRAM"], "unpack", folder / name])
-    assert zlib.crc32(table) == int(checksum, 16), f"{name} restores another table"
+from helpers import ARCHIVES, output, saved_archives
+
+listed = saved_archives()
+assert sorted(saved.path for saved in listed) == sorted(ARCHIVES.glob("*.reef"))
+for saved in listed:
+    assert zlib.crc32(output("unpack", saved.path)) == saved.checksum, f"{saved.path.name} restores another table"

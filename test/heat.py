@@ -2,23 +2,17 @@
 """Compares `heat` with a slow model in exact fractions, on odd tables and on the saved archives."""
 import csv
 import math
-import os
 import random
 import statistics
-import subprocess
 from datetime import datetime, timedelta, timezone
 from decimal import Decimal
 from fractions import Fraction
-from pathlib import Path
+
+from helpers import run, saved_archives
 
 DAY = 86400
 EPOCH = datetime(1970, 1, 1, tzinfo=timezone.utc)
 MICROSECOND = timedelta(microseconds=1)
-
-
-def run(*arguments, text=None):
-    command = [os.environ["PROGRAM"], *map(str, arguments)]
-    return subprocess.run(command, input=text, capture_output=True, text=True)
 
 
 def instant(text):
@@ -176,9 +170,6 @@ def check_odd_table(rng):
 for seed in range(250):
     check_odd_table(random.Random(seed))
 
-folder = Path(__file__).parent / "archives"
-for line in (folder / "restored.txt").read_text().splitlines():
-    if line[0] != "#":
-        name, *_, tolerance, threshold = line.split()
-        for is_daily in False, True:
-            check(folder / name, tolerance, threshold, {}, is_daily)
+for saved in saved_archives():
+    for is_daily in False, True:
+        check(saved.path, saved.tolerance, saved.threshold, {}, is_daily)

@@ -1,12 +1,12 @@
 #!/usr/bin/env python3
 """Adds a far sensor to README.md's two weeks, and reads the lift back from the chart."""
-import os
 import re
 import subprocess
 import sys
 from pathlib import Path
 
-PROGRAM = os.environ["PROGRAM"]
+from helpers import output
+
 FIRST_WEEK, SECOND_WEEK = ("--to", "2026-02-08T00:00Z"), ("--from", "2026-02-08T00:00Z")
 
 mooring = [sys.executable, Path(__file__).parent / "mooring.py", "20160"]
@@ -15,8 +15,8 @@ heading, *rows = subprocess.check_output(mooring, text=True).splitlines()
 
 def pack(lines):
     limits = "--tolerance", "0.02", "--threshold", "29"
-    command = [PROGRAM, "pack", "-", "-o", "/dev/stdout", *limits]
-    return subprocess.check_output(command, input="".join(f"{line}\n" for line in lines).encode())
+    table = "".join(f"{line}\n" for line in lines)
+    return output("pack", "-", "-o", "/dev/stdout", *limits, given=table.encode())
 
 
 def with_sensor(depth, reading, working, heading=heading):
@@ -25,7 +25,7 @@ def with_sensor(depth, reading, working, heading=heading):
 
 
 def chart(archive, *options):
-    return subprocess.check_output([PROGRAM, "chart", "-", *options], input=archive).decode()
+    return output("chart", "-", *options, given=archive).decode()
 
 
 def lift(svg):

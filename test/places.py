@@ -1,21 +1,16 @@
 #!/usr/bin/env python3
 """Packs odd tables with --places. Each keeps every rule, or is refused because no table could."""
 import math
-import os
 import random
 import re
-import subprocess
 from collections import Counter
 from decimal import Decimal
 from fractions import Fraction
 from pathlib import Path
 
+from helpers import run
+
 MILLIONTH = Decimal("0.000001")
-
-
-def run(*arguments, text=None):
-    command = [os.environ["PROGRAM"], *map(str, arguments)]
-    return subprocess.run(command, input=text, capture_output=True, text=True)
 
 
 def side(value, threshold):

@@ -1,5 +1,6 @@
 #!/bin/sh
-# Runs the built program, $PROGRAM, on two days of a made-up mooring. It starts in an empty folder.
+# Two days of a made-up mooring come back within each of several tolerances, through the built
+# program, $PROGRAM. It starts in an empty folder.
 set -eu
 here=$(dirname "$0")
 

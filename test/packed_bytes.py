@@ -1,22 +1,19 @@
 #!/usr/bin/env python3
 """Without --places, `pack` saves the very bytes that it did before it had that option."""
 import hashlib
-import os
 import re
-import subprocess
-from pathlib import Path
 
-folder = Path(__file__).parent / "archives"
+from helpers import ARCHIVES, output
 
 
 def restored(name):
-    return subprocess.check_output([os.environ["PROGRAM"], "unpack", folder / name], text=True)
+    return output("unpack", ARCHIVES / name).decode()
 
 
 def digest(table, tolerance, threshold):
     limits = "--tolerance", tolerance, "--threshold", threshold
-    command = [os.environ["PROGRAM"], "pack", "-", "-o", "/dev/stdout", *limits]
-    return hashlib.sha256(subprocess.check_output(command, input=table.encode())).hexdigest()[:16]
+    archive = output("pack", "-", "-o", "/dev/stdout", *limits, given=table.encode())
+    return hashlib.sha256(archive).hexdigest()[:16]
 
 
 finer_than_a_tick = re.sub(r"(,-?\d+\.\d+)(?=[,\n])", r"\g<1>000000003", restored("month.reef"))
