@@ -76,6 +76,11 @@ test "each kind of failure has its exit code" with scenarios {
     expect packed(sample, "--tolerance -0.1 --threshold 29.5").exit_code == 2
     expect packed(sample, "--threshold 29.5").exit_code == 2
     expect run_command("pack in -o no/reef --tolerance 0 --threshold 29").exit_code == 3
+    expect run_command("info in") == refused(1, "in: this isn't a reef archive")
+
+    expect packed(sample, "--tolerance 0 --threshold 29") == CommandResult {}
+    lost = run_command("unpack reef -o absent/t.csv")
+    expect lost.exit_code == 3 and lost.stderr.contains("couldn't write") and lost.stdout == ""
   })
 }
 

@@ -1,7 +1,7 @@
-// What an archive holds, as `info` and `chart` show it.
+// What an archive holds, as `info`, `chart` and `unpack` show it.
 import server/scenarios { CommandResult, read_file, read_file_bytes, run_command }
 import /src/archive
-import /src/main { brief_peak, packed, refused, sample, with_tool }
+import /src/main { brief_peak, packed, printed, refused, sample, with_tool }
 import /src/pictures
 
 test "a block is 512 moments" with scenarios {
@@ -48,5 +48,39 @@ test "one hot moment is marked, though its column's mean is cool" with scenarios
     picture = pictures.read(read_file("layers.svg") else "")
     expect (picture.strip?.marks else []).map(mark => F64(mark.x))
       == [pictures.place(picture.times, 0.0)]
+  })
+}
+
+test "an untidy table comes back tidy, in its own order and its first row's style" with scenarios {
+  text = [
+    "\u{feff}time,9m,2.5 m",
+    "2026-03-01 06:10+10:00,\"24.5\",29.00",
+    "",
+    "2026-02-28T20:00:00.50Z, nan ,29.25",
+    "2026-03-01T06:20:00+10:00,ERR,+028\r\n",
+  ].join("\r\n")
+  with_tool(() => {
+    expect packed(text, "--tolerance 0 --threshold 29 --missing ERR") == CommandResult {}
+    expect run_command("unpack reef") == printed([
+      "time,9m,2.5 m",
+      "2026-03-01 06:10:00+10:00,24.50,29.00",
+      "2026-03-01 06:00:00.5+10:00,,29.25",
+      "2026-03-01 06:20:00+10:00,,28.00",
+    ])
+    expect run_command("info reef").stdout == """
+      sensors    2
+      moments    3
+      readings   4
+      missing    2
+      tolerance  0
+      threshold  29
+      above it   1
+      profiles   0
+
+      """
+
+    // The earliest moment is half a second later.
+    expect run_command("chart reef --to 2026-02-28T20:00:00Z")
+      == refused(1, "there are no moments to chart")
   })
 }

@@ -13,6 +13,11 @@ test "a logger's code for a fault has to be named" with scenarios {
       1,
       "in: line 2: '-999' is outside -50 to 150 degrees. If it marks a failed sensor, use --missing",
     )
+    expect packed("time,2m,9m\n0,28.5,24.0\n60,-999,24.1\n", "--tolerance 0.02 --threshold 29")
+      == refused(
+        1,
+        "in: line 3: '-999' is outside -50 to 150 degrees. If it marks a failed sensor, use --missing",
+      )
     expect read_file_bytes("reef") is none
     expect packed(text, "--tolerance 0 --threshold 29.5 --missing -999").exit_code == 0
     expect run_command("unpack reef").stdout == "t,1,2\n0,,28.5\n"

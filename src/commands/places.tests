@@ -101,6 +101,17 @@ test "a table that can't be rounded within the tolerance is refused, with the le
   })
 }
 
+test "of two readings that rounding moves, the refusal goes by the one that moves further"
+    with scenarios {
+  text = "time,2m,9m\n0,28.125,24.0\n60,29.003,24.1\n"
+  with_tool(() => {
+    expect packed(text, "--tolerance 0.005 --threshold 29 --places 2") == refused(
+      1,
+      "with --places 2, the reading of '2m' at 60 needs a tolerance of 0.007 to be rounded on its side of the threshold",
+    )
+  })
+}
+
 test "a reading that equals a threshold with more places is refused, and the old archive is kept"
     with scenarios {
   with_tool(() => {
